@@ -1,0 +1,15 @@
+// Helpers that several modules' tests share.
+import ./spectrum { Spectrum }
+
+pub fn bands(light: Spectrum) -> [F64; 6] {
+  [light.violet, light.blue, light.green, light.yellow, light.orange, light.red]
+}
+
+// Whether each band is within `share` of what's expected. A NaN is never close.
+pub fn is_close(actual: Spectrum, expected: Spectrum, share: F64 = 1e-9) -> Bool {
+  for band, wanted in bands(expected) {
+    if not bands(actual)[band].is_near(wanted, wanted.abs() * share) { return false }
+  }
+
+  true
+}
