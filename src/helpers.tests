@@ -1,5 +1,13 @@
 // Helpers that several modules' tests share.
+import colors
+import ./plan { Blob, Length }
 import ./spectrum { Spectrum }
+
+pub const white = colors.rgb(255, 255, 255)
+
+pub fn ball(radius: Length) -> Blob {
+  Blob { at: [0, 0, 0], radii: [radius, radius, radius], color: white }
+}
 
 pub fn bands(light: Spectrum) -> [F64; 6] {
   [light.violet, light.blue, light.green, light.yellow, light.orange, light.red]

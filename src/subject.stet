@@ -1,0 +1,117 @@
+// The creature: where a ray meets it, and what color and glow it has there.
+import ./plan { Blob, Glow, Problem }
+import ./space { Ray, Vec3, ease, point }
+import ./spectrum { Spectrum, dark }
+
+// A ray that leaves a surface ignores what's nearer than this, so that it can't hit its own start.
+const skin = 1e-6
+
+// The outer part of a patch's radius, over which its glow dies away.
+const glow_edge = 0.5
+
+pub type Subject { shapes: List<Shape>, patches: List<Patch>, radius: F64 }
+
+// The axes are each divided by their radius, so they take the ellipsoid to a sphere of radius 1.
+data Shape { center: Vec3, axes: [Vec3; 3], reflectance: Spectrum }
+data Patch { x: F64, y: F64, radius: F64, light: Spectrum }
+
+pub data Hit { distance: F64, place: Vec3, normal: Vec3, reflectance: Spectrum, glow: Spectrum }
+
+pub fn Subject.new(blobs: [Blob], glows: [Glow]) -> Subject {
+  if blobs.is_empty() {
+    fail Problem { message: "the subject needs at least one blob" }
+  }
+
+  shapes = blobs.map(blob => Shape(blob))
+  for index, glow in glows {
+    if not shapes.any(shape => shape.covers(glow.at[0], glow.at[1])) {
+      fail Problem { message: "the center of glows[{index}] isn't on any blob" }
+    }
+  }
+
+  var radius = 0.0
+  for index, blob in blobs {
+    longest = max(blob.radii[0], max(blob.radii[1], blob.radii[2]))
+    radius = max(radius, shapes[index].center.length() + longest)
+  }
+
+  Subject { shapes, patches: glows.map(glow => Patch(glow)), radius }
+}
+
+pub fn Subject.first_hit(self, ray: Ray) -> Hit? {
+  if not @is_within_reach(ray) { return none }
+  var nearest: Shape? = none, distance = F64.infinity()
+  for shape in @shapes {
+    if shape.distance_along(ray) is some(meters) and meters < distance {
+      nearest = shape
+      distance = meters
+    }
+  }
+
+  shape = try nearest
+  place = ray.at(distance)
+  var glow = dark
+  for patch in @patches { glow += patch.light_at(place) }
+  Hit { distance, place, normal: shape.normal_at(place), reflectance: shape.reflectance, glow }
+}
+
+// Whether the subject is in the way of the first `meters` of a ray.
+pub fn Subject.blocks(self, ray: Ray, meters: F64) -> Bool {
+  @is_within_reach(ray)
+    and @shapes.any(shape => shape.distance_along(ray) is some(hit) and hit < meters)
+}
+
+// Most rays pass outside the sphere that holds all the shapes, which is quick to find out.
+fn Subject.is_within_reach(self, ray: Ray) -> Bool {
+  closest = ray.at(max(-ray.from.dot(ray.direction), 0))
+  closest.length_squared() <= (@radius + skin) * (@radius + skin)
+}
+
+fn Shape.new(blob: Blob) -> Shape {
+  (sin, cos) = (blob.tilt.to_radians().sin(), blob.tilt.to_radians().cos())
+  Shape {
+    center: point(blob.at[0], blob.at[1], blob.at[2]),
+    axes: [
+      point(cos, sin, 0) / blob.radii[0],
+      point(-sin, cos, 0) / blob.radii[1],
+      point(0, 0, 1) / blob.radii[2],
+    ],
+    reflectance: Spectrum.of(blob.color),
+  }
+}
+
+fn Shape.on_sphere(self, offset: Vec3) -> Vec3 {
+  point(@axes[0].dot(offset), @axes[1].dot(offset), @axes[2].dot(offset))
+}
+
+// Whether this spot is on the shape, as seen from the front.
+fn Shape.covers(self, x: F64, y: F64) -> Bool {
+  @on_sphere(point(x, y, @center.z) - @center).length_squared() <= 1
+}
+
+// Where the ray first crosses the surface, going in or coming out.
+fn Shape.distance_along(self, ray: Ray) -> F64? {
+  from = @on_sphere(ray.from - @center)
+  step = @on_sphere(ray.direction)
+  middle = -from.dot(step) / step.length_squared()
+  room = 1 - (from + step * middle).length_squared()
+  if room < 0 { return none }
+
+  half = (room / step.length_squared()).sqrt()
+  if middle - half > skin { return middle - half }
+  if middle + half > skin { middle + half } else { none }
+}
+
+fn Shape.normal_at(self, place: Vec3) -> Vec3 {
+  local = @on_sphere(place - @center)
+  (@axes[0] * local.x + @axes[1] * local.y + @axes[2] * local.z).normalize_or_zero()
+}
+
+fn Patch.new(glow: Glow) -> Patch {
+  light = Spectrum.of(glow.color) * glow.nits
+  Patch { x: glow.at[0], y: glow.at[1], radius: glow.radius, light }
+}
+
+fn Patch.light_at(self, place: Vec3) -> Spectrum {
+  @light * ease((1 - (place.x - @x).hypot(place.y - @y) / @radius) / glow_edge)
+}

@@ -1,0 +1,59 @@
+import colors
+import ./helpers { ball, white }
+import ./plan { Length, Offset, Tilt }
+
+fn from_front(x: F64, y: F64) -> Ray { Ray { from: point(x, y, -5), direction: point(0, 0, 1) } }
+
+fn hit_at(subject: Subject, x: F64, y: F64) -> Hit {
+  subject.first_hit(from_front(x, y)) else panic("the ray should hit")
+}
+
+test "a ray meets the nearest blob, whichever is listed first" {
+  near = Blob { ..ball(0.5), at: [0, 0, -1], color: colors.rgb(255, 0, 0) }
+  blobs = if each(true, false) { [near, ball(1)] } else { [ball(1), near] }
+  hit = hit_at(Subject(blobs, []), 0, 0)
+  expect hit.distance == 3.5 and hit.normal == point(0, 0, -1)
+  expect hit.reflectance.to_rgb().to_color() == near.color
+}
+
+test "a tilt turns a blob counterclockwise" {
+  subject = Subject([Blob { ..ball(1), radii: [1, 0.1, 0.1], tilt: 45 }], [])
+  expect subject.first_hit(from_front(0.6, 0.6)) is not none
+  expect subject.first_hit(from_front(0.6, -0.6)) is none
+  expect subject.first_hit(from_front(0.75, 0.75)) is none
+}
+
+test "a normal is square to a stretched surface" {
+  // On x²/4 + z² = 1, the normal runs along (x/4, 0, z).
+  hit = hit_at(Subject([Blob { ..ball(1), radii: [2, 1, 1] }], []), 1.2, 0)
+  expect hit.place.z.is_near(-0.8, 1e-12)
+  expect (hit.normal - point(0.3, 0, -0.8).normalize_or_zero()).length() < 1e-12
+}
+
+test "a ray through any blob's center hits it" (at: [Offset; 3], radii: [Length; 3], tilt: Tilt) {
+  ray = Ray { from: point(at[0], at[1], -5000), direction: point(0, 0, 1) }
+  expect Subject([Blob { at, radii, tilt, color: white }], []).first_hit(ray) is not none
+}
+
+test "a blob blocks only the rays that get as far as it" {
+  subject = Subject([ball(1)], [])
+  expect subject.blocks(from_front(0, 0), 4.1)
+  expect not subject.blocks(from_front(0, 0), 3.9)
+  expect not subject.blocks(Ray { from: point(0, 0, -1), direction: point(0, 0, -1) }, 9)
+  expect subject.blocks(Ray { from: point(0, 0, -1), direction: point(0, 0, 1) }, 9)
+}
+
+test "a patch glows within its radius" {
+  subject = Subject([ball(1)], [Glow { at: [0.5, 0], radius: 0.2, color: white, nits: 8 }])
+  expect hit_at(subject, 0.5, 0.05).glow == Spectrum.flat(8)
+  expect 0 < hit_at(subject, 0.5, 0.15).glow.red < 8
+  expect hit_at(subject, 0.5, 0.21).glow == dark
+}
+
+test "a subject with nothing to see, or a patch that misses it, is refused" {
+  expect Subject([], []) fails Problem { message: "the subject needs at least one blob" }
+  expect Subject(
+    [ball(1)],
+    [Glow { at: [0.8, 0.8], radius: 0.1, color: white, nits: 8 }],
+  ) fails Problem { message: "the center of glows[0] isn't on any blob" }
+}
