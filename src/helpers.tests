@@ -1,12 +1,16 @@
 // Helpers that several modules' tests share.
 import colors
-import ./plan { Blob, Length }
+import ./plan { Blob, Dive, Length }
 import ./spectrum { Spectrum }
 
 pub const white = colors.rgb(255, 255, 255)
 
 pub fn ball(radius: Length) -> Blob {
   Blob { at: [0, 0, 0], radii: [radius, radius, radius], color: white }
+}
+
+pub fn night_dive() -> Dive {
+  Dive { depth: 10, murkiness: 3, distance: 1.5, daylight: 0, blobs: [ball(0.2)] }
 }
 
 pub fn bands(light: Spectrum) -> [F64; 6] {

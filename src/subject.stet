@@ -9,7 +9,15 @@ const skin = 1e-6
 // The outer part of a patch's radius, over which its glow dies away.
 const glow_edge = 0.5
 
-pub type Subject { shapes: List<Shape>, patches: List<Patch>, radius: F64 }
+pub type Subject {
+  shapes: List<Shape>,
+  patches: List<Patch>,
+  radius: F64,
+  pub readonly bounds: List<Bounds>,  // one for each blob
+}
+
+// The smallest upright box around a blob. `reach` is from its center to its corner.
+pub data Bounds { center: Vec3, reach: Vec3 }
 
 // The axes are each divided by their radius, so they take the ellipsoid to a sphere of radius 1.
 data Shape { center: Vec3, axes: [Vec3; 3], reflectance: Spectrum }
@@ -29,13 +37,13 @@ pub fn Subject.new(blobs: [Blob], glows: [Glow]) -> Subject {
     }
   }
 
+  bounds = blobs.map(blob => Bounds(blob))
   var radius = 0.0
-  for index, blob in blobs {
-    longest = max(blob.radii[0], max(blob.radii[1], blob.radii[2]))
-    radius = max(radius, shapes[index].center.length() + longest)
+  for box in bounds {
+    radius = max(radius, (box.center.abs() + box.reach).length())
   }
 
-  Subject { shapes, patches: glows.map(glow => Patch(glow)), radius }
+  Subject { shapes, patches: glows.map(glow => Patch(glow)), radius, bounds }
 }
 
 pub fn Subject.first_hit(self, ray: Ray) -> Hit? {
@@ -65,6 +73,15 @@ pub fn Subject.blocks(self, ray: Ray, meters: F64) -> Bool {
 fn Subject.is_within_reach(self, ray: Ray) -> Bool {
   closest = ray.at(max(-ray.from.dot(ray.direction), 0))
   closest.length_squared() <= (@radius + skin) * (@radius + skin)
+}
+
+fn Bounds.new(blob: Blob) -> Bounds {
+  (sin, cos) = (blob.tilt.to_radians().sin(), blob.tilt.to_radians().cos())
+  [long, tall, deep] = blob.radii
+  Bounds {
+    center: point(blob.at[0], blob.at[1], blob.at[2]),
+    reach: point((long * cos).hypot(tall * sin), (long * sin).hypot(tall * cos), deep),
+  }
 }
 
 fn Shape.new(blob: Blob) -> Shape {

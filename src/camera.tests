@@ -1,0 +1,33 @@
+import ./helpers { ball, white }
+import ./plan { Blob, Offset, Tilt }
+
+test "the subject never touches the edge of the frame" (
+  at: [Offset; 3],
+  radii: [Length; 3],
+  tilt: Tilt,
+  distance: Length,
+) {
+  subject = Subject([Blob { at, radii, tilt, color: white }], [])
+  camera = Camera(subject, distance, 60) catch _ {
+    expect distance + at[2] - radii[2] < 0.01
+    return
+  }
+
+  for step in 0..=40 {
+    along = F64(step) / 40
+    for (across, down) in [(along, 0.0), (along, 1.0), (0.0, along), (1.0, along)] {
+      expect subject.first_hit(camera.ray(across, down)) is none
+    }
+  }
+}
+
+test "the subject fills most of the frame's height, with up at the top" {
+  subject = Subject([ball(0.2)], [])
+  camera = Camera(subject, each(2.0, 50.0), 60)
+  expect subject.first_hit(camera.ray(0.5, 0.2)) is some(hit) and hit.place.y > 0
+  expect subject.first_hit(camera.ray(0.7, 0.5)) is some(hit) and hit.place.x > 0
+}
+
+expect Camera(Subject([ball(1)], []), 1, 60) fails Problem {
+  message: "blobs[0] has to be at least 1 cm in front of the camera",
+}
