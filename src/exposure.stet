@@ -1,0 +1,54 @@
+// The light that reached each pixel, with the subject's kept apart from the haze. Light is in nits.
+import ./space { ease }
+import ./specks { Speck }
+import ./spectrum { Rgb }
+
+const black = Rgb { red: 0, green: 0, blue: 0 }
+
+pub data Pixel {
+  subject: Rgb = black,
+  haze: Rgb = black,   // glare, specks and daylight's veil
+  paint: Rgb = black,  // the subject's true color
+  cover: F64 = 0,      // the share of the pixel that the subject fills
+}
+
+pub Pixel is vector
+
+// The pixels run in rows from the top left.
+pub data Exposure { width: Int, height: Int, pixels: List<Pixel> }
+
+pub fn Exposure.mean(self, measure: fn(Pixel) -> F64) -> F64 {
+  var total = 0.0
+  for pixel in @pixels { total += measure(pixel) }
+  total / F64(@pixels.size)
+}
+
+// Spreads a speck over its disc, so that the frame's mean haze goes up by just `light`.
+pub fn Exposure.add_speck(edit self, speck: Speck, light: Rgb) {
+  (x, y) = (speck.across * F64(@width), speck.down * F64(@height))
+
+  // The rim is blurred over a pixel, and even the smallest disc reaches a pixel's center.
+  reach = max(speck.radius * F64(@width) + 0.5, 1)
+  var disc = List<(Int, F64)>(), total = 0.0
+  for row in pixel_at(y - reach, @height)..=pixel_at(y + reach, @height) {
+    for column in pixel_at(x - reach, @width)..=pixel_at(x + reach, @width) {
+      weight = ease(reach - (F64(column) + 0.5 - x).hypot(F64(row) + 0.5 - y))
+      disc.push((row * @width + column, weight))
+      total += weight
+    }
+  }
+
+  spread = light * (F64(@pixels.size) / total)
+  for (index, weight) in disc { @pixels[index].haze += spread * weight }
+}
+
+fn pixel_at(position: F64, count: Int) -> Int { position.to_int_clamped(0, count - 1) }
+
+test "a speck adds the same light at any size of picture" {
+  width = each(12, 300)
+  var exposure = Exposure { width, height: width, pixels: List.filled(width * width, Pixel {}) }
+  place = each(0.0, 0.5, 0.999)
+  speck = Speck { across: place, down: place, meters: 1, coverage: 1, radius: each(0.002, 0.02) }
+  exposure.add_speck(speck, Rgb { red: 3, green: 0, blue: 0 })
+  expect exposure.mean(pixel => pixel.haze.red).is_near(3, 1e-9)
+}

@@ -1,0 +1,92 @@
+// A dive, frozen at one moment, which can be photographed under any lamps.
+import parallel
+import ./camera { Camera, Width }
+import ./exposure { Exposure, Pixel }
+import ./haze
+import ./lighting { Beam, light_from }
+import ./plan { Arrangement, Dive, Problem }
+import ./space { Ray }
+import ./specks { Speck, drifting_in }
+import ./spectrum { Spectrum, dark }
+import ./subject { Subject }
+import ./water { Water }
+
+// A ray that misses the subject is followed for this many meters, which is far out of sight.
+const horizon = 10_000
+
+// Where in a pixel its rays go, as a tilted square, which smooths edges at most angles.
+const ray_offsets = [(0.375, 0.125), (0.875, 0.375), (0.625, 0.875), (0.125, 0.625)]
+
+pub type Scene {
+  subject: Subject,
+  camera: Camera,
+  water: Water,
+  daylight: Spectrum,  // in lux, at the subject's depth
+  specks: List<Speck>,
+}
+
+pub fn Scene.new(dive: Dive, width: Width) -> Scene {
+  subject = Subject(dive.blobs, dive.glows)
+  water = Water(dive.murkiness)
+  Scene {
+    camera: Camera(subject, dive.distance, width),
+    subject,
+    water,
+    daylight: water.daylight_left_at(dive.depth) * dive.daylight,
+    specks: drifting_in(dive),
+  }
+}
+
+pub fn Scene.beams_of(self, arrangement: Arrangement) -> List<Beam> {
+  var beams = List<Beam>()
+  for index, lamp in arrangement.lamps {
+    beam = Beam.of(lamp, @camera.place)
+      else fail Problem { message: "lamps[{index}] of \"{arrangement.name}\" is aimed at itself" }
+
+    beams.push(beam)
+  }
+
+  beams
+}
+
+pub fn Scene.expose(self, beams: [Beam]) -> Exposure {
+  (width, height) = (@camera.width, @camera.height())
+  pixels = parallel.filled_by(width * height, index => @pixel(index % width, index / width, beams))
+  var exposure = Exposure { width, height, pixels }
+  for speck in @specks {
+    exposure.add_speck(speck, speck.light(@camera, beams, @daylight, @water, @subject).to_rgb())
+  }
+
+  exposure
+}
+
+fn Scene.pixel(self, column: Int, row: Int, beams: [Beam]) -> Pixel {
+  // This shift is spread evenly over any patch of pixels (the R2 sequence), so glare looks smooth.
+  shift = (0.754877666 * F64(column) + 0.569840291 * F64(row)).floor_mod(1)
+  rays = F64(ray_offsets.size)
+  var total = Pixel {}
+  for index, (right, down) in ray_offsets {
+    across = (F64(column) + right) / F64(@camera.width)
+    ray = @camera.ray(across, (F64(row) + down) / F64(@camera.height()))
+    total += @trace(ray, beams, (F64(index) + shift) / rays)
+  }
+
+  total / rays
+}
+
+fn Scene.trace(self, ray: Ray, beams: [Beam], offset: F64) -> Pixel {
+  hit = @subject.first_hit(ray)
+  meters = hit?.distance else horizon
+  var scattered = haze.veil(ray, meters, @daylight, @water)
+  for beam in beams {
+    scattered += haze.glare(ray, meters, beam, @water, @subject, offset)
+  }
+
+  surface = hit else return Pixel { haze: scattered.to_rgb() }
+  Pixel {
+    subject: light_from(surface, beams, @daylight, @water, @subject).to_rgb(),
+    haze: scattered.to_rgb(),
+    paint: surface.reflectance.to_rgb(),
+    cover: 1,
+  }
+}

@@ -1,0 +1,43 @@
+import ./helpers { night_dive }
+import ./plan { Lamp }
+
+fn exposed(dive: Dive, lamps: List<Lamp>) -> Exposure {
+  scene = Scene(dive, 30)
+  scene.expose(scene.beams_of(Arrangement { name: "Trial", lamps }))
+}
+
+test "a night dive with no lamps is black" {
+  exposure = exposed(night_dive(), [])
+  expect exposure.pixels.size == 30 * 20
+  expect exposure.pixels.all(pixel => (pixel.subject + pixel.haze).brightness() == 0)
+}
+
+test "a lamp on the left lights the left of the subject" {
+  row = exposed(night_dive(), [Lamp { at: [-1.5, 0, 1], lumens: 1000 }]).pixels[300..330]
+  expect row[0].cover == 0 and row[11].cover == 1 and row[18].cover == 1
+  expect row[11].subject.green > 3 * row[18].subject.green
+}
+
+// If the specks or the sampled places moved from one exposure to the next, this couldn't hold.
+test "each pixel under two lamps is the sum of that pixel under each" {
+  left = Lamp { at: [-0.5, 0, 0], lumens: 1000 }
+  above = Lamp { at: [0, 0.3, 0], lumens: 3000, beam: 50 }
+  (first, second) = (exposed(night_dive(), [left]), exposed(night_dive(), [above]))
+  for index, both in exposed(night_dive(), [left, above]).pixels {
+    sum = first.pixels[index] + second.pixels[index]
+    expect both.haze.green.is_near(sum.haze.green, 1e-9)
+    expect both.subject.green.is_near(sum.subject.green, 1e-9)
+  }
+}
+
+test "other specks change the haze, and leave the subject's light alone" {
+  lamps: List<Lamp> = [Lamp { at: [0.3, 0, 0], lumens: 1000 }]
+  first = exposed(night_dive(), lamps).pixels
+  second = exposed(Dive { ..night_dive(), seed: 1 }, lamps).pixels
+  expect first.map(pixel => pixel.haze) != second.map(pixel => pixel.haze)
+  expect first.map(pixel => pixel.subject) == second.map(pixel => pixel.subject)
+}
+
+expect exposed(night_dive(), [Lamp { at: [0, 0, 1.5], lumens: 1 }]) fails Problem {
+  message: `lamps[0] of "Trial" is aimed at itself`,
+}
