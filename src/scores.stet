@@ -1,0 +1,78 @@
+// What an exposure is worth to the photographer, and which of several is best.
+import ./exposure { Exposure, Pixel }
+import ./spectrum { Rgb }
+
+// Light this dim, in nits, is lost in the sensor's noise, even in water with no haze at all.
+pub const sensor_noise = 0.01
+
+// A score is rounded once, here, so the number that's compared is the number that's printed.
+pub type Percent = Decimal(1) where 0 <= it <= 100
+
+pub data Scores {
+  contrast: Percent,  // how well the subject's own light stands out from the frame's haze
+  color: Percent,     // how much of its true hues is left
+  haze: Percent,      // how much of the light that seems to come from it is really haze
+}
+
+// Returns none if the subject isn't in any pixel.
+pub fn Scores.of(exposure: Exposure) -> Scores? {
+  cover = exposure.mean(pixel => pixel.cover)
+  if cover == 0 { return none }
+
+  // Each part of the subject counts alike, so one hot spot can't make up for a dark remainder.
+  noise = exposure.mean(pixel => pixel.haze.brightness()) + sensor_noise
+  contrast = exposure.mean(pixel => {
+    own = pixel.subject.brightness()
+    pixel.cover * share(own, own + pixel.cover * noise)
+  })
+
+  paint = exposure.mean(pixel => total(pixel.paint))
+  color = exposure.mean(pixel => total(pixel.paint) * hue_kept(pixel))
+
+  veil = exposure.mean(pixel => pixel.cover * pixel.haze.brightness())
+  own = exposure.mean(pixel => pixel.subject.brightness())
+  Scores {
+    contrast: percent(contrast, cover),
+    color: percent(color, paint),
+    haze: percent(veil, veil + own),
+  }
+}
+
+// The position of the highest score, or of the first of them in a tie.
+pub fn first_best(scores: [Percent]) -> Int {
+  require not scores.is_empty()
+
+  claim 0 <= result < scores.size
+  claim every score in scores { score <= scores[result] }
+  claim every earlier in 0..result { scores[earlier] < scores[result] }
+
+  var best = 0
+  for index, score in scores {
+    if score > scores[best] { best = index }
+  }
+
+  best
+}
+
+// How far the mix of red, green and blue that's seen overlaps the true mix, from 0 to 1.
+fn hue_kept(pixel: Pixel) -> F64 {
+  seen = pixel.subject + pixel.haze * pixel.cover
+  seen_total = total(seen) + sensor_noise * pixel.cover
+  true_total = total(pixel.paint)
+  red = min(share(seen.red, seen_total), share(pixel.paint.red, true_total))
+  green = min(share(seen.green, seen_total), share(pixel.paint.green, true_total))
+  blue = min(share(seen.blue, seen_total), share(pixel.paint.blue, true_total))
+  red + green + blue
+}
+
+fn total(light: Rgb) -> F64 { light.red + light.green + light.blue }
+
+// A share of nothing is 0.
+fn share(part: F64, whole: F64) -> F64 {
+  if whole == 0 { 0 } else { part / whole }
+}
+
+fn percent(part: F64, whole: F64) -> Percent {
+  tenths = (1000 * share(part, whole)).round().to_int(0, 1000) else panic("a share is 0 to 1")
+  Percent.units(tenths)
+}

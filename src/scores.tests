@@ -1,0 +1,55 @@
+type Nits = F64 where 0 <= it <= 1e6
+data Sample { own: Nits, haze: Nits, is_subject: Bool }
+
+fn gray(nits: F64) -> Rgb { Rgb { red: nits, green: nits, blue: nits } }
+
+fn lit(own: F64, haze: F64) -> Pixel {
+  Pixel { subject: gray(own), haze: gray(haze), paint: gray(1), cover: 1 }
+}
+
+fn open_water(haze: F64) -> Pixel { Pixel { haze: gray(haze) } }
+
+fn scores_of(pixels: List<Pixel>) -> Scores {
+  Scores.of(Exposure { width: pixels.size, height: 1, pixels }) else panic("there's a subject")
+}
+
+test "scores that were worked out by hand" {
+  // The mean haze is 100, so the subject's two pixels stand out by 300/400 and 100/200.
+  expect scores_of([lit(300, 50), lit(100, 50), open_water(100), open_water(200)])
+    == Scores { contrast: 62.5, color: 100, haze: 20 }
+
+  // White that has lost all its red keeps two thirds of its mix.
+  cyan = Pixel { ..lit(0, 0), subject: Rgb { red: 0, green: 900, blue: 900 } }
+  expect scores_of([cyan]) == Scores { contrast: 100, color: 66.7, haze: 0 }
+
+  // A pixel on the subject's edge is as bright as the part of it that's covered.
+  expect scores_of([Pixel { ..lit(150, 100), cover: 0.5 }]).contrast == 75
+}
+
+test "darkness and a silhouette score nothing" {
+  expect scores_of([lit(0, 0)]) == Scores { contrast: 0, color: 0, haze: 0 }
+  expect scores_of([lit(0, 0), open_water(500)]).contrast == 0
+}
+
+test "even light beats one hot spot" {
+  expect scores_of([lit(50, 10), lit(50, 10)]).contrast
+    > scores_of([lit(5000, 10), lit(0, 10)]).contrast
+}
+
+test "more glare, anywhere, never earns more contrast" (samples: List<Sample>, at: u8, more: Nits) {
+  var pixels =
+    samples.map(it => if it.is_subject { lit(it.own, it.haze) } else { open_water(it.haze) })
+  pixels.push(lit(40, 1))
+  before = scores_of(pixels).contrast
+  pixels[Int(at) % pixels.size].haze += gray(more)
+  expect scores_of(pixels).contrast <= before
+}
+
+test "a difference too small to print is a tie" {
+  contrasts = [300.0, 300.1].map(own => scores_of([lit(own, 100)]).contrast)
+  expect contrasts.map(contrast => "{contrast}") == ["75.0", "75.0"]
+  expect first_best(contrasts) == 0
+}
+
+expect first_best([1, 9.9, 3, 9.9]) == 1
+expect Scores.of(Exposure { width: 1, height: 1, pixels: [open_water(1)] }) is none
