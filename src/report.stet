@@ -1,0 +1,17 @@
+// The table of scores that the command prints.
+import unicode
+import ./study { Study }
+
+pub fn of(study: Study) -> Text {
+  var rows: List<List<Text>> = [["Arrangement", "Contrast", "Color kept", "Haze"]]
+  for shot in study.shots {
+    scores = shot.scores
+    rows.push([shot.arrangement.name, "{scores.contrast}", "{scores.color}%", "{scores.haze}%"])
+  }
+
+  "{unicode.format_table(rows, [:left, :right, :right, :right])}\n{recommendation(study)}\n"
+}
+
+pub fn recommendation(study: Study) -> Text {
+  "Recommended: {study.best().arrangement.name} (contrast {study.best().scores.contrast})"
+}

@@ -1,0 +1,63 @@
+import colors
+import ./helpers { ball, night_dive, white }
+import ./plan { BeamAngle, Blob, Dive, Glow, Intensity, Lamp, Length, Offset }
+import ./water { Depth, Murkiness }
+
+fn one_lamp(name: Str, right: Offset) -> Arrangement {
+  Arrangement { name, lamps: [Lamp { at: [right, 0, 0], lumens: 2000 }] }
+}
+
+fn study_of(arrangements: List<Arrangement>, dive: Dive = night_dive()) -> Study {
+  Study(Plan { dive, arrangements }, 18)
+}
+
+test "in murky water, a lamp on an arm beats one beside the lens" {
+  study =
+    study_of([one_lamp("Lens", 0.1), one_lamp("Arm", 0.7), Arrangement { name: "Off", lamps: [] }])
+  expect study.best().arrangement.name == "Arm"
+  expect study.shots[0].scores.haze > study.shots[1].scores.haze
+}
+
+test "a lamp brings back red that daylight has lost" {
+  red_ball = Blob { ..ball(0.2), color: colors.rgb(255, 40, 20) }
+  dive = Dive { depth: 25, murkiness: 1, distance: 1, daylight: 2000, blobs: [red_ball] }
+  study = study_of([Arrangement { name: "Off", lamps: [] }, one_lamp("On", 0.5)], dive)
+  expect study.shots[0].scores.color < 10 and study.shots[1].scores.color > 70
+}
+
+test "a score doesn't depend on the other arrangements, and a twin ties" (seed: Int) {
+  dive = Dive { ..night_dive(), murkiness: 0.5, seed }
+  alone = study_of([one_lamp("Arm", 0.7)], dive).shots[0].scores
+  study = study_of([one_lamp("Lens", 0.1), one_lamp("Arm", 0.7), one_lamp("Twin", 0.7)], dive)
+  expect study.shots[1].scores == alone and study.shots[2].scores == alone
+  expect study.recommended == 1
+}
+
+// A NaN or a negative light would panic when it's scored.
+test "any numbers that a plan may hold are scored or refused" (
+  depth: Depth,
+  murkiness: Murkiness,
+  distance: Length,
+  radii: [Length; 3],
+  lights: [Intensity; 3],
+  at: [Offset; 3],
+  aim: [Offset; 3],
+  beam: BeamAngle,
+) {
+  // The blob is moved back to where the camera can see it, so that few plans are refused.
+  blobs: List<Blob> = [Blob { at: [0, 0, radii[2]], radii, color: white }]
+  glows: List<Glow> = [Glow { at: [0, 0], radius: radii[0], color: white, nits: lights[0] }]
+  dive = Dive { depth, murkiness, distance, daylight: lights[1], blobs, glows }
+  lamp = Lamp { at, aim, lumens: lights[2], beam }
+  study = study_of([Arrangement { name: "Any", lamps: [lamp] }], dive) catch Problem(_) { return }
+  expect study.recommended == 0
+}
+
+test "a plan with nothing to compare, or nothing to see, is refused" {
+  expect study_of([]) fails Problem { message: "there are no arrangements to try" }
+
+  dive = Dive { ..night_dive(), blobs: [Blob { ..ball(0.001), at: [9, 0, 0] }] }
+  expect study_of([one_lamp("Arm", 0.7)], dive) fails Problem {
+    message: "the blobs are too small, for how far apart they are, to be seen",
+  }
+}
