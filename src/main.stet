@@ -1,21 +1,23 @@
-// color-at-depth PLAN
+// color-at-depth PLAN SHEET
 //
-// Reads a dive plan, and prints how each of its lamp arrangements scores.
+// Reads a dive plan, saves a contact sheet of its lamp arrangements, and prints how each scores.
 import cli
 import io
 import system
 import ./camera { Width }
 import ./plan
 import ./report
+import ./sheet
 import ./study { Study }
 
 // Tries lamp arrangements on an underwater subject, and recommends the one with the best contrast.
 data Options {
   plan: cli.File,      // the dive and the arrangements, as JSON
+  sheet: cli.File,     // where to save the contact sheet, as SVG
   width: Width = 480,  // each picture's width in pixels
 }
 
-Options is cli.Cli { plan as "PLAN", width as "--width PIXELS" }
+Options is cli.Cli { plan as "PLAN", sheet as "SHEET", width as "--width PIXELS" }
 
 table Exit    | code: u8 {
   bad_plan    | 1
@@ -25,18 +27,38 @@ table Exit    | code: u8 {
 
 data Failure { exit: Exit, message: Text }
 
+fn read_plan(options: Options) -> List<u8> {
+  overwrites_plan = io.is_same_file(options.plan.path(), options.sheet.path())
+  if overwrites_plan {
+    fail Failure { exit: :bad_command, message: "the sheet would replace the plan" }
+  }
+
+  io.read(options.plan.path())
+}
+
 fn run(options: Options) {
-  source = io.read(options.plan.path()) catch e {
+  source = read_plan(options) catch io.Error(e) {
     fail Failure { exit: :bad_command, message: "{e}" }
   }
 
-  study = Study(plan.parse(source), options.width) catch problem {
+  (study, svg) = study_and_sheet(source, options.width) catch problem {
     fail Failure { exit: :bad_plan, message: problem.message }
+  }
+
+  io.save(options.sheet.path(), svg) catch e {
+    fail Failure { exit: :output_lost, message: "the sheet wasn't saved: {e}" }
   }
 
   io.with_stdout(print => print(report.of(study))) catch e {
     fail Failure { exit: :output_lost, message: "the scores weren't printed: {e}" }
   }
+}
+
+fn study_and_sheet(source: [u8], width: Width) -> (Study, Text) {
+  parsed = plan.parse(source)
+  study = Study(parsed, width)
+  svg = sheet.of(parsed.dive, study)
+  (study, svg)
 }
 
 fn main() -> u8 {

@@ -1,5 +1,5 @@
 // These tests run the real main on a simulated machine.
-import server/scenarios { CommandResult, run_command, write_file }
+import server/scenarios { CommandResult, check_all_or_nothing, read_file, run_command, write_file }
 
 const sample = """
   \{
@@ -38,15 +38,56 @@ test "it prints each score, and recommends the first of the best" with scenarios
     """
 
   with_tool(() => {
-    expect run_command("plan.json --width 18") == CommandResult { stdout: expected }
+    expect run_command("plan.json sheet.svg --width 18") == CommandResult { stdout: expected }
   })
 }
 
 test "each kind of mistake has its message and exit code" with scenarios {
   with_tool(() => {
     write_file("deep.json", sample.replace("18", "12000"))
-    expect run_command("deep.json") == refusal(1, `"dive.depth": must be 0 to 11000 meters`)
-    expect run_command("gone.json") == refusal(2, `"gone.json": no such file or folder`)
-    expect run_command("plan.json --width 0").exit_code == 2
+    expect run_command("deep.json sheet.svg")
+      == refusal(1, `"dive.depth": must be 0 to 11000 meters`)
+    expect run_command("gone.json sheet.svg") == refusal(2, `"gone.json": no such file or folder`)
+    expect run_command("plan.json sheet.svg --width 0").exit_code == 2
+    expect read_file("sheet.svg") is none
+
+    unsaved = run_command("plan.json gone/sheet.svg --width 12")
+    expect unsaved.exit_code == 3 and unsaved.stdout == ""
+  })
+}
+
+test "the sheet shows what was printed, and marks just the recommended shot" with scenarios {
+  with_tool(() => {
+    printed = run_command("plan.json sheet.svg --width 18").stdout.lines().map(line => "{line}")
+    svg = read_file("sheet.svg") else panic("the sheet was saved")
+    expect svg.contains(">{printed[6]}<")
+
+    // Each shot runs from its picture to the next one.
+    shots = svg.split_text("<image").list()[1..5].map(shot => "{shot}")
+    for index, shot in shots {
+      [.., contrast, color, haze] = printed[index + 1].words().list() else panic("it's a row")
+      expect shot.contains(">{printed[index + 1][..11].trim()}<")
+      expect shot.contains(">Contrast {contrast}<")
+      expect shot.contains(">Color kept {color} · Haze {haze}<")
+      expect shot.contains(">RECOMMENDED<") == (index == 1)
+    }
+
+    // The twins are pictured alike, down to the last speck.
+    pictures = shots.map(shot => "{shot.cut('>').0}")
+    expect pictures[1] == pictures[2] and pictures[0] != pictures[1]
+  })
+}
+
+test "the sheet never replaces the plan" with scenarios {
+  with_tool(() => {
+    expect run_command("plan.json ./plan.json") == refusal(2, "the sheet would replace the plan")
+    expect read_file("plan.json") == sample
+  })
+}
+
+test "whatever fails, the sheet is the old one or the new one" with scenarios {
+  with_tool(() => {
+    write_file("sheet.svg", "an older sheet")
+    check_all_or_nothing("plan.json sheet.svg --width 12")
   })
 }

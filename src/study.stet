@@ -1,10 +1,11 @@
 // Trying each of a plan's arrangements in one scene, and recommending one.
 import ./camera { Width }
+import ./picture { Picture }
 import ./plan { Arrangement, Plan, Problem }
 import ./scene { Scene }
 import ./scores { Scores, first_best }
 
-pub data Shot { arrangement: Arrangement, scores: Scores }
+pub data Shot { arrangement: Arrangement, scores: Scores, picture: Picture }
 
 pub type Study { pub readonly shots: List<Shot>, pub readonly recommended: Int }
   // No shot has more contrast than the recommended one, and each that's listed before it has less.
@@ -36,5 +37,5 @@ fn shoot(scene: Scene, arrangement: Arrangement) -> Shot {
   scores = Scores.of(exposure)
     else fail Problem { message: "the blobs are too small, for how far apart they are, to be seen" }
 
-  Shot { arrangement, scores }
+  Shot { arrangement, scores, picture: Picture.develop(exposure) }
 }

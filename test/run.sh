@@ -15,5 +15,29 @@ cat > plan.json <<'PLAN'
 }
 PLAN
 
-"$PROGRAM" plan.json > printed
+"$PROGRAM" plan.json sheet.svg > printed
 grep -q '^Recommended: Arm & <clamp> (contrast ' printed
+
+# Another program's XML and zlib readers have to accept the sheet and its pictures.
+python3 - <<'CHECK'
+import base64, struct, zlib
+import xml.etree.ElementTree as xml
+
+sheet = xml.parse("sheet.svg")
+assert "Arm & <clamp>" in [text.text for text in sheet.findall(".//{*}text")]
+
+sizes = []
+for image in sheet.findall(".//{*}image"):
+    png = base64.b64decode(image.get("href").removeprefix("data:image/png;base64,"), validate=True)
+    assert png[:8] == b"\x89PNG\r\n\x1a\n"
+    chunks, at = {}, 8
+    while at < len(png):
+        end = at + 8 + int.from_bytes(png[at:at + 4], "big")
+        assert zlib.crc32(png[at + 4:end]) == int.from_bytes(png[end:end + 4], "big")
+        chunks[png[at + 4:at + 8]], at = png[at + 8:end], end + 4
+    width, height = struct.unpack(">II", chunks[b"IHDR"][:8])
+    assert len(zlib.decompress(chunks[b"IDAT"])) == height * (1 + 3 * width)
+    sizes.append((width, height))
+
+assert sizes == [(480, 320)] * 2, sizes
+CHECK
