@@ -1,7 +1,7 @@
 {
   "dive": {
     "depth": 22,
-    "murkiness": 1.5,
+    "murkiness": 1,
     "distance": 1.3,
     "daylight": 8000,
     "blobs": [
@@ -22,11 +22,11 @@
       { "at": [-0.22, -0.018, 0], "radii": [0.016, 0.011, 0.02], "tilt": 10, "color": "#ff5a8a" }
     ],
     "glows": [
-      { "at": [-0.025, 0.05], "radius": 0.012, "color": "#30ffd0", "nits": 150 },
-      { "at": [0.012, 0.055], "radius": 0.012, "color": "#30ffd0", "nits": 150 },
-      { "at": [0.047, 0.05], "radius": 0.012, "color": "#30ffd0", "nits": 150 },
-      { "at": [0.14, 0.015], "radius": 0.012, "color": "#30ffd0", "nits": 150 },
-      { "at": [0.175, 0.005], "radius": 0.012, "color": "#30ffd0", "nits": 150 }
+      { "at": [-0.025, 0.05], "radius": 0.012, "color": "#30ffd0", "nits": 400 },
+      { "at": [0.012, 0.055], "radius": 0.012, "color": "#30ffd0", "nits": 400 },
+      { "at": [0.047, 0.05], "radius": 0.012, "color": "#30ffd0", "nits": 400 },
+      { "at": [0.14, 0.015], "radius": 0.012, "color": "#30ffd0", "nits": 400 },
+      { "at": [0.175, 0.005], "radius": 0.012, "color": "#30ffd0", "nits": 400 }
     ]
   },
   "arrangements": [
@@ -46,7 +46,7 @@
       { "at": [0, 1, 0.9], "lumens": 3000, "beam": 25 }
     ] },
     { "name": "Backlight and fill", "lamps": [
-      { "at": [0.35, 0.45, 2.2], "lumens": 9000, "beam": 50 },
+      { "at": [0.5, 0.8, 1.9], "lumens": 9000, "beam": 50 },
       { "at": [-0.6, 0, 0.2], "lumens": 3000, "beam": 70 }
     ] }
   ]

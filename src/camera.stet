@@ -12,7 +12,8 @@ const margin = 1.3
 // The nearest that any blob may be to the lens, in meters.
 const closest_focus = 0.01
 
-pub type Width = Int where 12 <= it <= 2400
+pub const min_width = 12
+pub type Width = Int where min_width <= it <= 2400
 
 pub type Camera {
   pub readonly place: Vec3,

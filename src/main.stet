@@ -4,7 +4,8 @@
 import cli
 import io
 import system
-import ./camera { Width }
+import ./camera { Width, min_width }
+import ./fading
 import ./plan
 import ./report
 import ./sheet
@@ -57,7 +58,10 @@ fn run(options: Options) {
 fn study_and_sheet(source: [u8], width: Width) -> (Study, Text) {
   parsed = plan.parse(source)
   study = Study(parsed, width)
-  svg = sheet.of(parsed.dive, study)
+  small = max(width / 2, min_width)
+  by_depth = fading.with_depth(parsed.dive, small)
+  by_distance = fading.with_distance(parsed.dive, small)
+  svg = sheet.of(parsed.dive, study, by_depth, by_distance)
   (study, svg)
 }
 

@@ -9,7 +9,7 @@ import ./space { Ray }
 import ./specks { Speck, drifting_in }
 import ./spectrum { Spectrum, dark }
 import ./subject { Subject }
-import ./water { Water }
+import ./water { Water, air }
 
 // A ray that misses the subject is followed for this many meters, which is far out of sight.
 const horizon = 10_000
@@ -19,7 +19,7 @@ const ray_offsets = [(0.375, 0.125), (0.875, 0.375), (0.625, 0.875), (0.125, 0.6
 
 pub type Scene {
   subject: Subject,
-  camera: Camera,
+  pub readonly camera: Camera,
   water: Water,
   daylight: Spectrum,  // in lux, at the subject's depth
   specks: List<Speck>,
@@ -35,6 +35,11 @@ pub fn Scene.new(dive: Dive, width: Width) -> Scene {
     daylight: water.daylight_left_at(dive.depth) * dive.daylight,
     specks: drifting_in(dive),
   }
+}
+
+// The same view with the sea taken away.
+pub fn Scene.in_air(dive: Dive, width: Width) -> Scene {
+  Scene { ..Scene(dive, width), water: air, daylight: Spectrum.flat(dive.daylight), specks: [] }
 }
 
 pub fn Scene.beams_of(self, arrangement: Arrangement) -> List<Beam> {

@@ -2,10 +2,12 @@
 import codec
 import markup
 import unicode
+import ./fading { Frame }
 import ./picture { Picture }
 import ./plan { Dive }
 import ./png
 import ./report
+import ./spectrum { Spectrum }
 import ./study { Shot, Study }
 
 const margin = 30
@@ -15,6 +17,9 @@ const shot_width = 480
 const shot_height = 320
 const caption_height = 96
 const heading_height = 110
+const frame_width = 231
+const frame_height = 154
+const strip_height = 272
 const sheet_width = 2 * margin + columns * shot_width + (columns - 1) * gap
 
 const ink = "#e9f1f5"
@@ -22,7 +27,9 @@ const faint_ink = "#93a7b3"
 const gold = "#ffcf5a"
 const card = "#15232d"
 
-pub fn of(dive: Dive, study: Study) -> Text {
+const footnote = "Each picture is exposed for its own subject, with no white balance. The bars compare what's left of each band of the spectrum, from violet to red."
+
+pub fn of(dive: Dive, study: Study, by_depth: [Frame], by_distance: [Frame]) -> Text {
   row_height = shot_height + caption_height + gap
   var parts: List<Html> = [moved(margin, margin, heading(dive, study))]
   for index, shot in study.shots {
@@ -31,7 +38,13 @@ pub fn of(dive: Dive, study: Study) -> Text {
     parts.push(moved(x, y, shot_card(shot, index == study.recommended)))
   }
 
-  height = 2 * margin + heading_height + study.shots.size.ceil_div(columns) * row_height
+  strips_top = margin + heading_height + study.shots.size.ceil_div(columns) * row_height
+  parts.push(moved(margin, strips_top, strip("With depth, by daylight alone", by_depth)))
+  distance_strip = strip("With distance, at night under one white lamp", by_distance)
+  parts.push(moved(margin, strips_top + strip_height, distance_strip))
+
+  height = strips_top + 2 * strip_height + 2 * margin
+  parts.push(label(margin, height - margin, 14, faint_ink, footnote))
   sheet: Html = """
     <svg xmlns="http://www.w3.org/2000/svg" width="{sheet_width}" height="{height}" viewBox="0 0 {sheet_width} {height}" font-family="Helvetica, Arial, sans-serif">
     <rect width="100%" height="100%" fill="#0a131a"/>
@@ -73,6 +86,48 @@ fn shot_card(shot: Shot, is_recommended: Bool) -> Html {
   }
 
   Html.join(parts)
+}
+
+fn strip(title: Str, frames: [Frame]) -> Html {
+  var parts: List<Html> = [label(0, 32, 20, ink, title)]
+  for index, frame in frames {
+    parts.push(moved(index * (frame_width + gap), 46, frame_card(frame)))
+  }
+
+  Html.join(parts)
+}
+
+fn frame_card(frame: Frame) -> Html {
+  percent = 100 * frame.left.to_rgb().brightness()
+  amount = if percent < 0.1 { "Under 0.1" } else { percent.to_fixed(1) }
+  Html.join([
+    "<rect width='{frame_width}' height='{frame_height + 60}' fill='{card}'/>",
+    image(frame.picture, frame_width, frame_height),
+    label(10, frame_height + 23, 15, ink, frame.title),
+    label(10, frame_height + 48, 13, faint_ink, "{amount}% of light left"),
+    moved(frame_width - 64, frame_height + 50, band_bars(frame.left)),
+  ])
+}
+
+// The bars stand on y = 0, and the strongest band's is full height.
+fn band_bars(left: Spectrum) -> Html {
+  bands = [
+    (left.violet, "#8f6bff"),
+    (left.blue, "#3d9bff"),
+    (left.green, "#35d07f"),
+    (left.yellow, "#d9e04a"),
+    (left.orange, "#ff9a3d"),
+    (left.red, "#ff4d4d"),
+  ]
+
+  var strongest = F64.smallest_normal(), bars = List<Html>()
+  for (share, _) in bands { strongest = max(strongest, share) }
+  for index, (share, color) in bands {
+    height = 1 + (21 * share / strongest).round()
+    bars.push("<rect x='{9 * index}' y='{-height}' width='7' height='{height}' fill='{color}'/>")
+  }
+
+  Html.join(bars)
 }
 
 fn image(picture: Picture, width: Int, height: Int) -> Html {

@@ -39,5 +39,5 @@ for image in sheet.findall(".//{*}image"):
     assert len(zlib.decompress(chunks[b"IDAT"])) == height * (1 + 3 * width)
     sizes.append((width, height))
 
-assert sizes == [(480, 320)] * 2, sizes
+assert sizes == [(480, 320)] * 2 + [(240, 160)] * 12, sizes
 CHECK
