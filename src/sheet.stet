@@ -3,6 +3,7 @@ import codec
 import markup
 import unicode
 import ./fading { Frame }
+import ./lamp_map { LampMap }
 import ./picture { Picture }
 import ./plan { Dive }
 import ./png
@@ -15,7 +16,7 @@ const gap = 18
 const columns = 3
 const shot_width = 480
 const shot_height = 320
-const caption_height = 96
+const caption_height = lamp_map.height
 const heading_height = 110
 const frame_width = 231
 const frame_height = 154
@@ -27,15 +28,16 @@ const faint_ink = "#93a7b3"
 const gold = "#ffcf5a"
 const card = "#15232d"
 
-const footnote = "Each picture is exposed for its own subject, with no white balance. The bars compare what's left of each band of the spectrum, from violet to red."
+const footnote = "Each picture is exposed for its own subject, with no white balance. The maps show the lamps from above. The bars compare what's left of each band of the spectrum, from violet to red."
 
 pub fn of(dive: Dive, study: Study, by_depth: [Frame], by_distance: [Frame]) -> Text {
   row_height = shot_height + caption_height + gap
+  map = LampMap(dive.distance, study.shots.map(shot => shot.arrangement))
   var parts: List<Html> = [moved(margin, margin, heading(dive, study))]
   for index, shot in study.shots {
     x = margin + index % columns * (shot_width + gap)
     y = margin + heading_height + index / columns * row_height
-    parts.push(moved(x, y, shot_card(shot, index == study.recommended)))
+    parts.push(moved(x, y, shot_card(shot, map, index == study.recommended)))
   }
 
   strips_top = margin + heading_height + study.shots.size.ceil_div(columns) * row_height
@@ -65,7 +67,7 @@ fn heading(dive: Dive, study: Study) -> Html {
   ])
 }
 
-fn shot_card(shot: Shot, is_recommended: Bool) -> Html {
+fn shot_card(shot: Shot, map: LampMap, is_recommended: Bool) -> Html {
   height = shot_height + caption_height
   scores = shot.scores
   color = if is_recommended { gold } else { ink }
@@ -75,6 +77,7 @@ fn shot_card(shot: Shot, is_recommended: Bool) -> Html {
     label(14, shot_height + 28, 18, color, unicode.truncate(shot.arrangement.name, 32)),
     label(14, shot_height + 57, 22, color, "Contrast {scores.contrast}"),
     label(14, shot_height + 82, 15, faint_ink, "Color kept {scores.color}% · Haze {scores.haze}%"),
+    moved(shot_width - lamp_map.width, shot_height, map.draw(shot.arrangement.lamps)),
   ]
 
   if is_recommended {
