@@ -23,7 +23,7 @@ pub data Frame {
 
 // The subject in air, and then by daylight at five depths, of which one is the dive's.
 pub fn with_depth(dive: Dive, width: Width) -> List<Frame> {
-  by_day = Dive { ..dive, daylight: daylight_lux }
+  var by_day = Dive { ..dive, daylight: daylight_lux }
   in_air = Picture.develop(Scene.in_air(by_day, width).expose([]))
   var frames: List<Frame> = [
     Frame { title: "True colors", picture: in_air, left: Spectrum.flat(1) },
@@ -31,9 +31,10 @@ pub fn with_depth(dive: Dive, width: Width) -> List<Frame> {
 
   water = Water(dive.murkiness)
   for depth in depths_to_show(dive.depth) {
+    by_day.depth = depth
     frames.push(Frame {
       title: "{depth} m deep{if depth == dive.depth { " (this dive)" } else { "" }}",
-      picture: Picture.develop(Scene(Dive { ..by_day, depth }, width).expose([])),
+      picture: Picture.develop(Scene(by_day, width).expose([])),
       left: water.daylight_left_at(depth) * water.left_after(dive.distance),
     })
   }
@@ -44,9 +45,10 @@ pub fn with_depth(dive: Dive, width: Width) -> List<Frame> {
 // The subject at night under one white lamp, from the dive's distance and from farther back, as far
 // as a plan could go. The lamp is turned up to make up for its spreading, but not for the water.
 pub fn with_distance(dive: Dive, width: Width) -> List<Frame> {
-  var frames = List<Frame>()
+  var by_night = Dive { ..dive, daylight: 0 }, frames = List<Frame>()
   for distance in extra_meters.filter_map(extra => Length.of(dive.distance + extra)) {
-    scene = Scene(Dive { ..dive, daylight: 0, distance }, width)
+    by_night.distance = distance
+    scene = Scene(by_night, width)
     lamp = Lamp { at: [-0.5 * distance, 0.4 * distance, 0], lumens: lamp_lumens, beam: 60 }
     beam = Beam.of(lamp, scene.camera.place) else panic("the lamp is beside the camera")
     brighter = Beam { ..beam, candelas: beam.candelas * (distance * distance) }
