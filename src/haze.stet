@@ -36,6 +36,7 @@ pub fn glare(
   gap = (ray.at(closest) - beam.from).length().hypot(lamp_radius)
   first_angle = (enters - closest).atan2(gap)
   step_angle = ((leaves - closest).atan2(gap) - first_angle) / F64(steps)
+  if step_angle <= 0 { return dark }  // A ray that grazes the beam can round to less than nothing.
 
   var total = dark
   for step in 0..steps {
