@@ -1,0 +1,34 @@
+#!/bin/sh
+# Runs the built program, $PROGRAM, on the widest pictures, and then on a plan with very many parts.
+set -eu
+
+write_plan() {
+  python3 - "$@" > plan.json <<'PLAN'
+import json, math, sys
+
+blobs, arrangements, lamps = map(int, sys.argv[1:])
+print(json.dumps({
+    "dive": {
+        "depth": 11000, "murkiness": 10, "distance": 1,
+        "blobs": [
+            {"at": [0.2 * math.sin(n), 0.1 * math.sin(3 * n), 0], "radii": [0.03] * 3, "color": "gold"}
+            for n in range(blobs)
+        ],
+    },
+    "arrangements": [
+        {"name": f"Trial {n}", "lamps": [{"at": [n / 50, k / 10, 0], "lumens": 1e9} for k in range(lamps)]}
+        for n in range(arrangements)
+    ],
+}))
+PLAN
+}
+
+write_plan 1 1 1
+"$PROGRAM" plan.json sheet.svg --width 2400 > printed
+grep -q '^Recommended: Trial 0 ' printed
+
+write_plan 200 100 4
+"$PROGRAM" plan.json sheet.svg --width 24 > printed
+best=$(awk '/^Trial/ && (name == "" || $3 > top) { top = $3; name = $2 } END { print name " (contrast " top ")" }' printed)
+[ "$(tail -n 1 printed)" = "Recommended: Trial $best" ]
+[ "$(grep -c '>Contrast ' sheet.svg)" = 100 ]
