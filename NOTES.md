@@ -14,3 +14,16 @@
 4. Water never adds color: each band fades at its own rate, and more water never leaves more of it.
 5. Glare comes only from inside a beam, and more glare never earns a better score.
 6. The sheet shows the scores and the recommendation that were printed, and never replaces my plan.
+
+## Other rules that a user would notice
+- A score is rounded to one decimal place before it's compared, so scores that print alike are a tie.
+- Scores are measured on the pictures' pixels, so another `--width` can move them a little, or a lot at the smallest widths.
+- Each picture is exposed for its own subject, with no white balance, so a stronger lamp doesn't simply look brighter.
+- The specks are frozen at one moment. They shine in a beam or in daylight, and cast no shadows.
+- Blobs cast shadows in lamp light, but not in daylight. A glow lights nothing else. Lamps aren't drawn.
+- The camera, the lamps and the subject all count as being at the dive's depth, with no surface or seabed in view.
+- The strips of small pictures use standard lighting, and not the plan's: 20000 lux of daylight for depth, and one white lamp at night for distance. Distances over 1000 m are left out.
+- A plan is refused, and nothing is saved, if it has an unknown field, no blobs, no arrangements, a blob that isn't at least 1 cm in front of the camera, a glow whose center is on no blob, a lamp that's aimed at its own place, or a subject too sparse to show in any pixel.
+- Arrangements' names have to differ by more than case. A long name is cut short under its picture.
+- An arrangement may have no lamps, and may be the one that's recommended.
+- An existing sheet is replaced. Scores are printed only once the sheet has been saved.
