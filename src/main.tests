@@ -91,3 +91,166 @@ test "whatever fails, the sheet is the old one or the new one" with scenarios {
     check_all_or_nothing("plan.json sheet.svg --width 12")
   })
 }
+
+// Runs a plan, and expects this table, with each row's Color kept and Haze on the sheet too.
+fn expect_scores(plan_json: Str, expected: Str) {
+  with_tool(() => {
+    write_file("plan.json", plan_json)
+    expect run_command("plan.json sheet.svg --width 60") == CommandResult { stdout: expected }
+
+    svg = read_file("sheet.svg") else panic("the sheet was saved")
+    for row in expected.lines().filter(line => line.ends_with("%")) {
+      [.., color, haze] = row.words().list() else panic("it's a row")
+      expect svg.contains(">Color kept {color} · Haze {haze}<")
+    }
+  })
+}
+
+test "at night, glare is no color kept, even where it's the fish's own color" with scenarios {
+  plan_json = """
+    \{
+      "dive": \{
+        "depth": 20, "murkiness": 6, "distance": 4, "daylight": 0,
+        "blobs": [\{ "at": [0, 0, 0], "radii": [0.3, 0.15, 0.1], "color": "#c0c0c0" }]
+      },
+      "arrangements": [
+        \{ "name": "Lens", "lamps": [\{ "at": [0, 0.1, 0], "lumens": 5000 }] },
+        \{ "name": "Arms", "lamps": [
+          \{ "at": [-1, 0.2, 0], "lumens": 2500, "beam": 40 },
+          \{ "at": [1, 0.2, 0], "lumens": 2500, "beam": 40 }
+        ] },
+        \{ "name": "Misses", "lamps": [
+          \{ "at": [-0.5, 0, 0.5], "lumens": 5000, "aim": [1, 0, -3.5], "beam": 60 }
+        ] }
+      ]
+    }
+    """
+
+  expected = """
+    Arrangement  Contrast  Color kept    Haze
+    Lens              0.1        0.1%   99.9%
+    Arms             16.7       20.4%   81.8%
+    Misses            0.0        0.0%  100.0%
+
+    Recommended: Arms (contrast 16.7)
+
+    """
+
+  expect_scores(plan_json, expected)
+}
+
+test "by day, a lamp that lights only water dilutes the color" with scenarios {
+  plan_json = """
+    \{
+      "dive": \{
+        "depth": 20, "murkiness": 2, "distance": 2, "daylight": 20000,
+        "blobs": [\{ "at": [0, 0, 0], "radii": [0.2, 0.1, 0.1], "color": "#ff8000" }]
+      },
+      "arrangements": [
+        \{ "name": "No lamps", "lamps": [] },
+        \{ "name": "Misses", "lamps": [
+          \{ "at": [-0.5, 0, 0.5], "lumens": 20000, "aim": [1, 0, -1.5], "beam": 60 }
+        ] }
+      ]
+    }
+    """
+
+  expected = """
+    Arrangement  Contrast  Color kept   Haze
+    No lamps         43.6       20.6%  39.0%
+    Misses           17.5       12.5%  80.4%
+
+    Recommended: No lamps (contrast 43.6)
+
+    """
+
+  expect_scores(plan_json, expected)
+}
+
+test "a glow counts as the subject's own color, and glare dilutes it" with scenarios {
+  plan_json = """
+    \{
+      "dive": \{
+        "depth": 300, "murkiness": 1, "distance": 1, "daylight": 0,
+        "blobs": [\{ "at": [0, 0, 0], "radii": [0.1, 0.1, 0.1], "color": "#40e0d0" }],
+        "glows": [\{ "at": [0, 0], "radius": 0.08, "color": "#00ffff", "nits": 50 }]
+      },
+      "arrangements": [
+        \{ "name": "Glow alone", "lamps": [] },
+        \{ "name": "Misses", "lamps": [
+          \{ "at": [-0.5, 0, 0.2], "lumens": 3000, "aim": [1, 0, -0.8], "beam": 40 }
+        ] }
+      ]
+    }
+    """
+
+  expected = """
+    Arrangement  Contrast  Color kept   Haze
+    Glow alone       74.7       71.0%   0.0%
+    Misses           25.7       25.9%  67.5%
+
+    Recommended: Glow alone (contrast 74.7)
+
+    """
+
+  expect_scores(plan_json, expected)
+}
+
+test "two colors are kept better under an arm than beside the lens" with scenarios {
+  plan_json = """
+    \{
+      "dive": \{
+        "depth": 18, "murkiness": 4, "distance": 1.5, "daylight": 5000,
+        "blobs": [
+          \{ "at": [0, 0, 0], "radii": [0.2, 0.12, 0.06], "color": "#f0402a" },
+          \{ "at": [0.24, 0, 0], "radii": [0.08, 0.08, 0.02], "color": "#ffc928" }
+        ]
+      },
+      "arrangements": [
+        \{ "name": "Lens", "lamps": [\{ "at": [0, 0.12, 0], "lumens": 12000 }] },
+        \{ "name": "Arm", "lamps": [\{ "at": [-0.7, 0.25, 0], "lumens": 6000, "beam": 60 }] },
+        \{ "name": "Twin", "lamps": [\{ "at": [-0.7, 0.25, 0], "lumens": 6000, "beam": 60 }] }
+      ]
+    }
+    """
+
+  expected = """
+    Arrangement  Contrast  Color kept   Haze
+    Lens             17.0       23.5%  81.6%
+    Arm              50.9       63.9%  35.5%
+    Twin             50.9       63.9%  35.5%
+
+    Recommended: Arm (contrast 50.9)
+
+    """
+
+  expect_scores(plan_json, expected)
+}
+
+test "a gel can win on contrast while it loses color" with scenarios {
+  plan_json = """
+    \{
+      "dive": \{
+        "depth": 15, "murkiness": 3, "distance": 0.5, "daylight": 0,
+        "blobs": [\{ "at": [0, 0, 0], "radii": [0.06, 0.03, 0.03], "color": "#c020c0" }]
+      },
+      "arrangements": [
+        \{ "name": "White", "lamps": [\{ "at": [-0.3, 0.1, 0], "lumens": 3000 }] },
+        \{ "name": "Red gel", "lamps": [
+          \{ "at": [-0.3, 0.1, 0], "lumens": 3000, "filter": "#ff0000" }
+        ] }
+      ]
+    }
+    """
+
+  expected = """
+    Arrangement  Contrast  Color kept   Haze
+    White            77.4       88.1%  13.6%
+    Red gel          90.3       48.3%   4.4%
+
+    Recommended: Red gel (contrast 90.3)
+
+    """
+
+  expect_scores(plan_json, expected)
+}
