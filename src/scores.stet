@@ -16,6 +16,11 @@ pub data Scores {
 
 // Returns none if the subject isn't in any pixel.
 pub fn Scores.of(exposure: Exposure) -> Scores? {
+  // However bright the haze, a subject that sends no light of its own keeps none of its color.
+  claim if result is some(scores) and exposure.pixels.all(pixel => is_unlit(pixel)) {
+    scores.color == 0
+  }
+
   cover = exposure.mean(pixel => pixel.cover)
   if cover == 0 { return none }
 
@@ -36,6 +41,14 @@ pub fn Scores.of(exposure: Exposure) -> Scores? {
     color: percent(color, paint),
     haze: percent(veil, veil + own),
   }
+}
+
+// The subject sends no light here. It may have any true color, none of which is negative.
+spec fn is_unlit(pixel: Pixel) -> Bool {
+  pixel.subject == Rgb { red: 0, green: 0, blue: 0 }
+    and pixel.paint.red >= 0
+    and pixel.paint.green >= 0
+    and pixel.paint.blue >= 0
 }
 
 // The position of the highest score, or of the first of them in a tie.

@@ -1,5 +1,15 @@
 type Nits = F64 where 0 <= it <= 1e6
-data Sample { own: Nits, haze: Nits, is_subject: Bool }
+type Reflectance = F64 where 0 <= it <= 1
+type Quarters = Int where 0 <= it <= 4
+data Sample { own: [Nits; 3], haze: [Nits; 3], paint: [Reflectance; 3], covered: Quarters }
+
+fn rgb(levels: [F64]) -> Rgb { Rgb { red: levels[0], green: levels[1], blue: levels[2] } }
+
+// Open water, a pixel on the subject's edge or one inside it.
+fn Sample.pixel(self) -> Pixel {
+  cover = F64(@covered) / 4
+  Pixel { subject: rgb(@own) * cover, haze: rgb(@haze), paint: rgb(@paint) * cover, cover }
+}
 
 fn gray(nits: F64) -> Rgb { Rgb { red: nits, green: nits, blue: nits } }
 
@@ -36,13 +46,18 @@ test "even light beats one hot spot" {
     > scores_of([lit(5000, 10), lit(0, 10)]).contrast
 }
 
-test "more glare, anywhere, never earns more contrast" (samples: List<Sample>, at: u8, more: Nits) {
-  var pixels =
-    samples.map(it => if it.is_subject { lit(it.own, it.haze) } else { open_water(it.haze) })
+test "more haze, of any color and anywhere, never earns more contrast or color" (
+  samples: List<Sample>,
+  at: u8,
+  more: [Nits; 3],
+) {
+  var pixels = samples.map(sample => sample.pixel())
   pixels.push(lit(40, 1))
-  before = scores_of(pixels).contrast
-  pixels[Int(at) % pixels.size].haze += gray(more)
-  expect scores_of(pixels).contrast <= before
+  before = scores_of(pixels)
+  pixels[Int(at) % pixels.size].haze += rgb(more)
+  after = scores_of(pixels)
+  expect after.contrast <= before.contrast
+  expect after.color <= before.color
 }
 
 test "a difference too small to print is a tie" {

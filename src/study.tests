@@ -1,6 +1,6 @@
 import colors
 import ./helpers { ball, night_dive, white }
-import ./plan { BeamAngle, Blob, Dive, Glow, Intensity, Lamp, Length, Offset }
+import ./plan { BeamAngle, Blob, Dive, Glow, Intensity, Lamp, Length, Offset, Paint }
 import ./water { Depth, Murkiness }
 
 fn one_lamp(name: Str, right: Offset) -> Arrangement {
@@ -31,6 +31,49 @@ test "a score doesn't depend on the other arrangements, and a twin ties" (seed: 
   study = study_of([one_lamp("Lens", 0.1), one_lamp("Arm", 0.7), one_lamp("Twin", 0.7)], dive)
   expect study.shots[1].scores == alone and study.shots[2].scores == alone
   expect study.recommended == 1
+}
+
+// A beam that crosses the view in front of the night dive's ball, and lights only water.
+fn stray_lamp(lumens: Intensity, gel: [u8; 3]) -> Lamp {
+  Lamp { at: [-0.5, 0, 0.5], aim: [1, 0, -1], lumens, beam: 40, filter: color_of(gel) }
+}
+
+fn color_of(bytes: [u8; 3]) -> Paint { colors.rgb(bytes[0], bytes[1], bytes[2]) }
+
+test "adding a lamp that lights only water never earns more contrast or color" (
+  depth: u8,
+  murkiness: Murkiness,
+  paint: [u8; 3],
+  gel: [u8; 3],
+  daylight: Intensity,
+  nits: Intensity,
+  lumens: [Intensity; 2],
+) {
+  blobs: List<Blob> = [Blob { ..ball(0.2), color: color_of(paint) }]
+  glows: List<Glow> = [Glow { at: [0, 0], radius: 0.1, color: white, nits }]
+  dive = Dive { ..night_dive(), depth: F64(depth), murkiness, daylight, blobs, glows }
+  arm = Lamp { at: [0.7, 0, 0], lumens: lumens[0] }
+  shots = study_of(
+    [
+      Arrangement { name: "Arm", lamps: [arm] },
+      Arrangement { name: "Arm and stray", lamps: [arm, stray_lamp(lumens[1], gel)] },
+    ],
+    dive,
+  ).shots
+
+  expect shots[1].scores.contrast <= shots[0].scores.contrast
+  expect shots[1].scores.color <= shots[0].scores.color
+}
+
+test "at night, a subject that no lamp reaches keeps none of its color" (
+  murkiness: Murkiness,
+  paint: [u8; 3],
+  gel: [u8; 3],
+  lumens: Intensity,
+) {
+  dive = Dive { ..night_dive(), murkiness, blobs: [Blob { ..ball(0.2), color: color_of(paint) }] }
+  study = study_of([Arrangement { name: "Stray", lamps: [stray_lamp(lumens, gel)] }], dive)
+  expect study.best().scores.color == 0
 }
 
 // A NaN or a negative light would panic when it's scored.
