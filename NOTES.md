@@ -12,8 +12,10 @@
 2. Lamp light fades on its way to the subject, and again on its way back.
 3. The recommended arrangement has the highest printed score. A tie goes to the one that I listed first.
 4. Water never adds color: each band fades at its own rate, and more water never leaves more of it.
-5. Glare comes only from inside a beam, and more glare never earns a better score.
+5. Glare comes only from inside a beam, and more glare never earns a better score. With the subject's
+   own light unchanged, more haze of any color never raises Contrast or Color kept.
 6. The sheet shows the scores and the recommendation that were printed, and never replaces my plan.
+7. A subject that sends no light of its own to the camera keeps 0.0% of its color.
 
 ## Other rules that a user would notice
 - A score is rounded to one decimal place before it's compared, so scores that print alike are a tie.

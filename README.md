@@ -11,12 +11,12 @@ depth and with distance.
 That takes a few seconds, and prints:
 
     Arrangement               Contrast  Color kept   Haze
-    Daylight only                 45.4       34.1%  14.5%
-    Beside the lens               59.7       75.3%  29.1%
-    Two arms, aimed in            71.2       77.7%  15.1%
-    Two long arms, aimed out      80.6       81.3%   5.5%
-    Spot from above               73.0       65.7%   3.1%
-    Backlight and fill            49.5       67.3%  29.6%
+    Daylight only                 45.4       34.0%  14.5%
+    Beside the lens               59.7       68.6%  29.1%
+    Two arms, aimed in            71.2       75.1%  15.1%
+    Two long arms, aimed out      80.6       80.7%   5.5%
+    Spot from above               73.0       65.0%   3.1%
+    Backlight and fill            49.5       61.1%  29.6%
 
     Recommended: Two long arms, aimed out (contrast 80.6)
 
@@ -68,7 +68,11 @@ as in CSS. The camera looks at the subject's center, and zooms to fit it.
 
 - **Contrast**, from 0 to 100, is `own light / (own light + the frame's mean haze + sensor noise)`,
   averaged over the subject. Haze is glare, lit specks and daylight's veil. Only this score decides.
-- **Color kept** is how far the mix of red, green and blue that's seen overlaps the true mix.
+- **Color kept** counts only the subject's own light, reflected or glowing. At each spot, its own red,
+  green and blue are each taken as a share of all the light seen there: its own, the haze and sensor
+  noise. Each share is capped at that channel's share of the true color, and the three are added.
+  That's averaged over the subject, with lighter colors counting for more. So haze only ever dilutes
+  color: a white spot that has lost all its red keeps 66.7%, or 50.0% if half the light is glare.
 - **Haze** is the share of the light in the subject's part of the picture that isn't the subject's.
 
 Light is followed in six bands, and scatters once. The water's figures are typical and not measured
@@ -79,12 +83,14 @@ at your site, so use the scores to compare arrangements, and not to set an expos
 **Proved:** No arrangement has a higher contrast score than the recommended one, and each one that's
 listed before it has a lower score. Every arrangement is scored, in the order listed, by the same
 procedure in the same scene, which is made from the dive and the picture's width alone. So the other
-arrangements can't change its scores.
+arrangements can't change its scores. If none of the subject's own light is in a picture, its Color
+kept is 0.0%, whatever the haze.
 
 **Only tested:** That the scene's specks stay in the same places whatever lamps light them. That the
 table and the sheet show those scores and that recommendation. All of the optics, including that
 lamp light fades on both trips, that a glow fades on one, that more water never leaves more light,
-and that glare comes only from inside a beam. The scores' formulas, including that more glare never
-raises contrast. That the sheet never replaces the plan, and is saved whole or not at all.
+that glare comes only from inside a beam, and that it's kept apart from the subject's own light. The
+scores' formulas, including that more haze of any color never raises Contrast or Color kept. That
+the sheet never replaces the plan, and is saved whole or not at all.
 
 **Checked at run time:** The plan's ranges, and that each score is from 0 to 100.

@@ -28,10 +28,10 @@ fn refusal(exit_code: u8, message: Str) -> CommandResult {
 test "it prints each score, and recommends the first of the best" with scenarios {
   expected = """
     Arrangement  Contrast  Color kept   Haze
-    Lens             47.8       70.1%  46.7%
-    Arm              76.7       71.7%  14.7%
-    Twin             76.7       71.7%  14.7%
-    No lamps         50.8       23.5%  31.7%
+    Lens             47.8       50.1%  46.7%
+    Arm              76.7       69.8%  14.7%
+    Twin             76.7       69.8%  14.7%
+    No lamps         50.8       22.9%  31.7%
 
     Recommended: Arm (contrast 76.7)
 

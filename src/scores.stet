@@ -10,7 +10,7 @@ pub type Percent = Decimal(1) where 0 <= it <= 100
 
 pub data Scores {
   contrast: Percent,  // how well the subject's own light stands out from the frame's haze
-  color: Percent,     // how much of its true hues is left
+  color: Percent,     // how much of its true hues its own light shows through the haze
   haze: Percent,      // how much of the light that seems to come from it is really haze
 }
 
@@ -67,14 +67,15 @@ pub fn first_best(scores: [Percent]) -> Int {
   best
 }
 
-// How far the mix of red, green and blue that's seen overlaps the true mix, from 0 to 1.
+// How much of the true mix of red, green and blue the subject's own light supplies, from 0 to 1.
+// Each channel is a share of all the light that's seen, so haze can only dilute it.
 fn hue_kept(pixel: Pixel) -> F64 {
-  seen = pixel.subject + pixel.haze * pixel.cover
-  seen_total = total(seen) + sensor_noise * pixel.cover
+  own = pixel.subject
+  seen_total = total(own + pixel.haze * pixel.cover) + sensor_noise * pixel.cover
   true_total = total(pixel.paint)
-  red = min(share(seen.red, seen_total), share(pixel.paint.red, true_total))
-  green = min(share(seen.green, seen_total), share(pixel.paint.green, true_total))
-  blue = min(share(seen.blue, seen_total), share(pixel.paint.blue, true_total))
+  red = min(share(own.red, seen_total), share(pixel.paint.red, true_total))
+  green = min(share(own.green, seen_total), share(pixel.paint.green, true_total))
+  blue = min(share(own.blue, seen_total), share(pixel.paint.blue, true_total))
   red + green + blue
 }
 

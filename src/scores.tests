@@ -24,16 +24,24 @@ fn scores_of(pixels: List<Pixel>) -> Scores {
 }
 
 test "scores that were worked out by hand" {
-  // The mean haze is 100, so the subject's two pixels stand out by 300/400 and 100/200.
+  // The mean haze is 100, so the subject's two pixels stand out by 300/400 and 100/200. Their
+  // own haze dilutes their color to 300/350 and 100/150.
   expect scores_of([lit(300, 50), lit(100, 50), open_water(100), open_water(200)])
-    == Scores { contrast: 62.5, color: 100, haze: 20 }
+    == Scores { contrast: 62.5, color: 76.2, haze: 20 }
 
   // White that has lost all its red keeps two thirds of its mix.
   cyan = Pixel { ..lit(0, 0), subject: Rgb { red: 0, green: 900, blue: 900 } }
   expect scores_of([cyan]) == Scores { contrast: 100, color: 66.7, haze: 0 }
 
+  // Red glare doesn't bring it back. Green and blue are now each 900/3600 of what's seen.
+  expect scores_of([Pixel { ..cyan, haze: Rgb { red: 1800, green: 0, blue: 0 } }]).color == 50
+
+  // A spot's color counts by how light its paint is, so the unlit one here is a fifth of the whole.
+  expect scores_of([lit(900, 0), Pixel { ..lit(0, 0), paint: gray(0.25) }]).color == 80
+
   // A pixel on the subject's edge is as bright as the part of it that's covered.
-  expect scores_of([Pixel { ..lit(150, 100), cover: 0.5 }]).contrast == 75
+  edge = scores_of([Pixel { ..lit(150, 100), cover: 0.5 }])
+  expect edge.contrast == 75 and edge.color == 75
 }
 
 test "darkness and a silhouette score nothing" {
