@@ -1,10 +1,7 @@
 # Notes
 
 ## Open questions about the spec
-- **What is "subject contrast"?** The spec gives no formula. Here it's how well the subject's own
-  light stands out from the haze, so a black silhouette on bright water scores low, however striking.
-- **What is a "glowing patch"?** Here it makes its own light, as in bioluminescence. It isn't
-  fluorescence, which a lamp would have to excite.
+None.
 
 ## Rules that must always hold
 1. Every arrangement is judged against exactly the same drifting specks. Its score doesn't depend on
@@ -20,6 +17,7 @@
 ## Other rules that a user would notice
 - A score is rounded to one decimal place before it's compared, so scores that print alike are a tie.
 - Scores are measured on the pictures' pixels, so another `--width` can move them a little, or a lot at the smallest widths.
+- For Color kept, a spot's true color is its blob's, even under a glow. So black counts for nothing, and an all-black subject keeps 0.0% even if it glows.
 - Each picture is exposed for its own subject, with no white balance, so a stronger lamp doesn't simply look brighter.
 - The specks are frozen at one moment. They shine in a beam or in daylight, and cast no shadows.
 - Blobs cast shadows in lamp light, but not in daylight. A glow lights nothing else. Lamps aren't drawn.

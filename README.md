@@ -57,7 +57,7 @@ as in CSS. The camera looks at the subject's center, and zooms to fit it.
 | | `seed` | optional: a whole number that picks another moment in the specks' drift |
 | blobs | `at`, `radii`, `color` | an ellipsoid, placed from the subject's center |
 | | `tilt` | optional: degrees counterclockwise |
-| glows (optional) | `at`, `radius`, `color` | a round patch, painted on the blobs from the front |
+| glows (optional) | `at`, `radius`, `color` | a round patch, painted on the blobs from the front. It makes its own light, and isn't fluorescence |
 | | `nits` | how brightly it shines. A phone's screen is some 300 |
 | lamps | `at`, `lumens` | placed from the camera. For a strobe, divide its lumen-seconds by the shutter time |
 | | `aim` | a point from the subject's center, which is the aim if this is left out |
@@ -68,6 +68,7 @@ as in CSS. The camera looks at the subject's center, and zooms to fit it.
 
 - **Contrast**, from 0 to 100, is `own light / (own light + the frame's mean haze + sensor noise)`,
   averaged over the subject. Haze is glare, lit specks and daylight's veil. Only this score decides.
+  A silhouette has little light of its own, so it scores low, however striking it looks.
 - **Color kept** counts only the subject's own light, reflected or glowing. At each spot, its own red,
   green and blue are each taken as a share of all the light seen there: its own, the haze and sensor
   noise. Each share is capped at that channel's share of the true color, and the three are added.
