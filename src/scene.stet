@@ -26,6 +26,8 @@ pub type Scene {
 }
 
 pub fn Scene.new(dive: Dive, width: Width) -> Scene {
+  claim if succeeds { result.is_of(dive) }
+
   subject = Subject(dive.blobs, dive.glows)
   water = Water(dive.murkiness)
   Scene {
@@ -37,12 +39,22 @@ pub fn Scene.new(dive: Dive, width: Width) -> Scene {
   }
 }
 
+// Light fades in the dive's own water.
+pub spec fn Scene.is_of(self, dive: Dive) -> Bool { identical(@water, Water(dive.murkiness)) }
+
 // The same view with the sea taken away.
 pub fn Scene.in_air(dive: Dive, width: Width) -> Scene {
   Scene { ..Scene(dive, width), water: air, daylight: Spectrum.flat(dive.daylight), specks: [] }
 }
 
 pub fn Scene.beams_of(self, arrangement: Arrangement) -> List<Beam> {
+  // No lamp is left out, added or moved.
+  claim if succeeds {
+    result.size == arrangement.lamps.size and every index, lamp in arrangement.lamps {
+      Beam.of(lamp, @camera.place) is some(beam) and identical(result[index], beam)
+    }
+  }
+
   var beams = List<Beam>()
   for index, lamp in arrangement.lamps {
     beam = Beam.of(lamp, @camera.place)
@@ -80,6 +92,12 @@ fn Scene.pixel(self, column: Int, row: Int, beams: [Beam]) -> Pixel {
 }
 
 fn Scene.trace(self, ray: Ray, beams: [Beam], offset: F64) -> Pixel {
+  // The subject's own light is what has come through this scene's water, with no glare in it.
+  claim identical(result.subject, match @subject.first_hit(ray) {
+    some(spot) => light_from(spot, beams, @daylight, @water, @subject).to_rgb()
+    none => dark.to_rgb()
+  })
+
   hit = @subject.first_hit(ray)
   meters = hit?.distance else horizon
   var scattered = haze.veil(ray, meters, @daylight, @water)

@@ -1,5 +1,9 @@
-import ./helpers { night_dive }
+import math { pi }
+import ./helpers { ball, night_dive }
 import ./plan { Lamp }
+import ./water { Murkiness }
+
+type Meters = F64 where 2 <= it <= 12
 
 fn exposed(dive: Dive, lamps: List<Lamp>) -> Exposure {
   scene = Scene(dive, 30)
@@ -16,6 +20,24 @@ test "a lamp on the left lights the left of the subject" {
   row = exposed(night_dive(), [Lamp { at: [-1.5, 0, 1], lumens: 1000 }]).pixels[300..330]
   expect row[0].cover == 0 and row[11].cover == 1 and row[18].cover == 1
   expect row[11].subject.green > 3 * row[18].subject.green
+}
+
+// The ball is so small that all of its middle pixel is about as far away as its center is.
+test "in a whole exposure, lamp light has faded on both trips" (
+  out: Meters,
+  back: Meters,
+  murkiness: Murkiness,
+) {
+  dive = Dive { ..night_dive(), murkiness, distance: back, blobs: [ball(0.001)] }
+  lamp = Lamp { at: [0, 0, back - out], lumens: 1000, beam: 120 }
+  seen = exposed(dive, [lamp]).pixels[10 * 30 + 15].subject
+
+  without_water = 1000 / (0.75 * pi) / (out * out) / pi
+  expected =
+    Water(murkiness).fade_rate().map(rate => without_water * (-rate * (out + back)).exp()).to_rgb()
+  for share in [seen.red / expected.red, seen.green / expected.green, seen.blue / expected.blue] {
+    expect share.is_near(1, 0.01)
+  }
 }
 
 // If the specks or the sampled places moved from one exposure to the next, this couldn't hold.

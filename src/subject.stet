@@ -47,6 +47,11 @@ pub fn Subject.new(blobs: [Blob], glows: [Glow]) -> Subject {
 }
 
 pub fn Subject.first_hit(self, ray: Ray) -> Hit? {
+  // The distance that light is faded over on its way back is the one to the place that's hit.
+  claim if result is some(hit) {
+    identical(hit.place, ray.from + ray.direction * hit.distance)
+  }
+
   if not @is_within_reach(ray) { return none }
   var nearest: Shape? = none, distance = F64.infinity()
   for shape in @shapes {

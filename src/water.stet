@@ -50,7 +50,22 @@ pub fn Water.fade_rate(self) -> Spectrum { @absorption + Spectrum.flat(@scatteri
 
 // The share of each band that's still in a ray after it has gone this far.
 pub fn Water.left_after(self, meters: F64) -> Spectrum {
+  // Each band fades at its own rate.
+  claim identical(result, Spectrum {
+    violet: @share_left(@absorption.violet, meters),
+    blue: @share_left(@absorption.blue, meters),
+    green: @share_left(@absorption.green, meters),
+    yellow: @share_left(@absorption.yellow, meters),
+    orange: @share_left(@absorption.orange, meters),
+    red: @share_left(@absorption.red, meters),
+  })
+
   @fade_rate().map(rate => (-rate * meters).exp())
+}
+
+// The Beer-Lambert law, for a band that's absorbed at this rate.
+spec fn Water.share_left(self, absorption: F64, meters: F64) -> F64 {
+  (-(absorption + @scattering) * meters).exp()
 }
 
 // The share of each band of daylight that gets down this far.
