@@ -29,6 +29,11 @@ pub fn glare(
   subject: Subject,
   offset: F64,
 ) -> Spectrum {
+  // A ray that's nowhere inside the beam picks up nothing, however bright the lamp is.
+  claim if water.scattering.is_finite() and every along: F64 { beam.misses(ray.at(along)) } {
+    result == dark
+  }
+
   (enters, leaves) = crossing(ray, meters, beam) else return dark
 
   // The places are evenly spaced as seen from the lamp, which crowds them where it's brightest.

@@ -4,6 +4,7 @@ import random
 import ./camera { Camera }
 import ./lighting { Beam }
 import ./plan { Dive }
+import ./space { Ray }
 import ./spectrum { Spectrum, dark }
 import ./subject { Subject }
 import ./water { Water }
@@ -64,11 +65,26 @@ pub fn Speck.light(
   water: Water,
   subject: Subject,
 ) -> Spectrum {
+  // Whatever the lamps are, it's lit where it drifts. It reflects what's left of their light after
+  // the trip out, which then fades on the trip back.
+  spec sight = camera.ray(@across, @down)
+  claim if subject.blocks(sight, @meters) {
+    result == dark
+  } else {
+    identical(
+      result,
+      lux_at(sight, @meters, beams, daylight, water, subject) * water.left_after(@meters)
+        * (@coverage * whiteness / pi),
+    )
+  }
+
   ray = camera.ray(@across, @down)
   if subject.blocks(ray, @meters) { return dark }
 
   var lux = daylight / 4
-  for beam in beams {
+  for index, beam in beams {
+    invariant identical(lux, lux_at(ray, @meters, beams[..index], daylight, water, subject))
+
     arrival = beam.arrival_at(ray.at(@meters), water, subject) else continue
 
     // Like the moon, it's fullest when it's lit from behind the camera. Its rim is never dark.
@@ -76,4 +92,19 @@ pub fn Speck.light(
   }
 
   lux * water.left_after(@meters) * (@coverage * whiteness / pi)
+}
+
+// The daylight on a speck that's `meters` along a ray, and what arrives there from each lamp.
+spec fn lux_at(
+  ray: Ray,
+  meters: F64,
+  beams: [Beam],
+  daylight: Spectrum,
+  water: Water,
+  subject: Subject,
+) -> Spectrum {
+  last = beams.last() else return daylight / 4
+  others = lux_at(ray, meters, beams[..beams.size - 1], daylight, water, subject)
+  arrival = last.arrival_at(ray.at(meters), water, subject) else return others
+  others + arrival.lux * (0.65 + 0.35 * arrival.heading.dot(ray.direction))
 }
