@@ -52,3 +52,19 @@ test "a speck adds the same light at any size of picture" {
   exposure.add_speck(speck, Rgb { red: 3, green: 0, blue: 0 })
   expect exposure.mean(pixel => pixel.haze.red).is_near(3, 1e-9)
 }
+
+test "a speck is drawn in its place, however brightly it's lit, and only as haze" {
+  var exposure = Exposure { width: 60, height: 40, pixels: List.filled(60 * 40, Pixel {}) }
+  light = Rgb { red: 1, green: 2, blue: 3 } * each(1e-6, 1.0, 1e9)
+  exposure.add_speck(
+    Speck { across: 0.25, down: 0.75, meters: 1, coverage: 1, radius: 0.05 },
+    light,
+  )
+
+  // Its center is at (15, 30), and with its blurred rim it reaches 3.5 pixels.
+  for index, pixel in exposure.pixels {
+    distance = (F64(index % 60) + 0.5 - 15).hypot(F64(index / 60) + 0.5 - 30)
+    expect (pixel.haze != black) == (distance < 3.5)
+    expect Pixel { ..pixel, haze: black } == Pixel {}
+  }
+}

@@ -7,7 +7,7 @@ import ./lighting { Beam, light_from }
 import ./plan { Arrangement, Dive, Problem }
 import ./space { Ray }
 import ./specks { Speck, drifting_in }
-import ./spectrum { Spectrum, dark }
+import ./spectrum { Rgb, Spectrum, dark }
 import ./subject { Subject }
 import ./water { Water, air }
 
@@ -39,8 +39,10 @@ pub fn Scene.new(dive: Dive, width: Width) -> Scene {
   }
 }
 
-// Light fades in the dive's own water.
-pub spec fn Scene.is_of(self, dive: Dive) -> Bool { identical(@water, Water(dive.murkiness)) }
+// Light fades in the dive's own water, where the dive's own specks drift.
+pub spec fn Scene.is_of(self, dive: Dive) -> Bool {
+  identical(@water, Water(dive.murkiness)) and identical(@specks, drifting_in(dive))
+}
 
 // The same view with the sea taken away.
 pub fn Scene.in_air(dive: Dive, width: Width) -> Scene {
@@ -67,14 +69,37 @@ pub fn Scene.beams_of(self, arrangement: Arrangement) -> List<Beam> {
 }
 
 pub fn Scene.expose(self, beams: [Beam]) -> Exposure {
-  (width, height) = (@camera.width, @camera.height())
-  pixels = parallel.filled_by(width * height, index => @pixel(index % width, index / width, beams))
-  var exposure = Exposure { width, height, pixels }
-  for speck in @specks {
+  // Whatever the lamps are, it's the scene's specks that are drawn: each of them once, and no
+  // other.
+  claim identical(result, @with_specks(@specks, beams))
+
+  var exposure = @without_specks(beams)
+  for index, speck in @specks {
+    invariant identical(exposure, @with_specks(@specks[..index], beams))
+
     exposure.add_speck(speck, speck.light(@camera, beams, @daylight, @water, @subject).to_rgb())
   }
 
   exposure
+}
+
+// The lamps decide how brightly each speck shines, and nothing else about it.
+spec fn Scene.with_specks(self, specks: [Speck], beams: [Beam]) -> Exposure {
+  last = specks.last() else return @without_specks(beams)
+  light = last.light(@camera, beams, @daylight, @water, @subject).to_rgb()
+  with_speck(@with_specks(specks[..specks.size - 1], beams), last, light)
+}
+
+// A claim can't call `add_speck` itself, since that edits its exposure.
+fn with_speck(take exposure: Exposure, speck: Speck, light: Rgb) -> Exposure {
+  exposure.add_speck(speck, light)
+  exposure
+}
+
+fn Scene.without_specks(self, beams: [Beam]) -> Exposure {
+  (width, height) = (@camera.width, @camera.height())
+  pixels = parallel.filled_by(width * height, index => @pixel(index % width, index / width, beams))
+  Exposure { width, height, pixels }
 }
 
 fn Scene.pixel(self, column: Int, row: Int, beams: [Beam]) -> Pixel {

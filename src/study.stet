@@ -20,7 +20,7 @@ pub fn Study.new(plan: Plan, width: Width) -> Study {
   claim if succeeds {
     result.shots.size == plan.arrangements.size and every index, arrangement in plan.arrangements {
       result.shots[index].arrangement.name == arrangement.name
-        and result.shots[index].scores == shoot(Scene(plan.dive, width), arrangement).scores
+        and is_taken_in(result.shots[index], Scene(plan.dive, width), arrangement)
     }
   }
 
@@ -30,9 +30,27 @@ pub fn Study.new(plan: Plan, width: Width) -> Study {
   Study { recommended: first_best(shots.map(shot => shot.scores.contrast)), shots }
 }
 
+// An arrangement's scores don't depend on its name, on which others are listed, or on their order.
+pub proof fn only_its_lamps_count(plan: Plan, at: Size, other: Plan, other_at: Size, width: Width) {
+  require identical(plan.dive, other.dive)
+  require at < plan.arrangements.size, other_at < other.arrangements.size
+  require identical(plan.arrangements[at].lamps, other.arrangements[other_at].lamps)
+
+  claim if Study(plan, width) returns first and Study(other, width) returns second {
+    first.shots[at].scores == second.shots[other_at].scores
+  }
+}
+
 pub fn Study.best(self) -> read Shot { @shots[@recommended] }
 
+// The shot's scores are those of the scene, as it is, under just the arrangement's lamps.
+spec fn is_taken_in(shot: Shot, scene: Scene, arrangement: Arrangement) -> Bool {
+  scene.beams_of(arrangement) returns beams and Scores.of(scene.expose(beams)) == shot.scores
+}
+
 fn shoot(scene: Scene, arrangement: Arrangement) -> Shot {
+  claim if succeeds { is_taken_in(result, scene, arrangement) }
+
   exposure = scene.expose(scene.beams_of(arrangement))
   scores = Scores.of(exposure)
     else fail Problem { message: "the blobs are too small, for how far apart they are, to be seen" }

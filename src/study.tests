@@ -33,6 +33,26 @@ test "a score doesn't depend on the other arrangements, and a twin ties" (seed: 
   expect study.recommended == 1
 }
 
+// The specks shine in daylight, so any that moved, came or went would change the picture.
+test "a lamp that lights nothing in view leaves every speck where it was" (seed: Int) {
+  dive = Dive { ..night_dive(), murkiness: 0.5, daylight: 20_000, seed }
+  backward = Lamp { at: [0.4, 0, -1], aim: [0, 0, -9], lumens: 5000 }
+  off = Lamp { at: [-0.5, 0.2, 0], lumens: 0 }
+  arrangements: List<Arrangement> = [
+    Arrangement { name: "No lamps", lamps: [] },
+    Arrangement { name: "Backward", lamps: [backward] },
+    Arrangement { name: "Backward and off", lamps: [backward, off] },
+  ]
+
+  shots = study_of(arrangements, dive).shots
+  for shot in shots {
+    expect shot.picture == shots[0].picture and shot.scores == shots[0].scores
+  }
+
+  expect study_of(arrangements[..1], Dive { ..dive, seed: seed ^ 1 }).best().picture
+    != shots[0].picture
+}
+
 // A beam that crosses the view in front of the night dive's ball, and lights only water.
 fn stray_lamp(lumens: Intensity, gel: [u8; 3]) -> Lamp {
   Lamp { at: [-0.5, 0, 0.5], aim: [1, 0, -1], lumens, beam: 40, filter: color_of(gel) }
