@@ -14,6 +14,9 @@ const shoulder = 0.7
 pub data Picture { width: Int, height: Int, pixels: List<Color> }
 
 pub fn Picture.develop(exposure: Exposure) -> Picture {
+  claim result.width == exposure.width and result.height == exposure.height
+  claim result.pixels.size == exposure.pixels.size
+
   white = white_level(exposure)
   pixels = exposure.pixels.map(pixel => {
     light = (pixel.subject + pixel.haze) / white

@@ -13,3 +13,20 @@ test "what's too dark to see stays black" {
   faint = Rgb { red: 1e-9, green: 1e-9, blue: 1e-9 }
   expect developed([Pixel { subject: faint, cover: 1 }, Pixel {}]) == ["#000000", "#000000"]
 }
+
+test "the picture shows the haze, added to the subject's light" {
+  own = Rgb { red: 0, green: 0.5, blue: 0.25 }
+  haze = Rgb { red: 0, green: 0, blue: 0.75 }
+  expect developed([Pixel { subject: own, haze, cover: 1 }, Pixel { haze: own }, Pixel {}])
+    == ["#00a0da", "#00a074", "#000000"]
+}
+
+test "one hot spot doesn't darken the rest, and bright water isn't washed out" {
+  white = Rgb { red: 1, green: 1, blue: 1 }
+  var pixels = List.filled(19, Pixel { subject: white, cover: 1 })
+  pixels.push(Pixel { subject: white * 1000, cover: 1 })
+  expect developed(pixels)[18..] == ["#dadada", "#ffffff"]
+
+  // Even water comes out at half of full white.
+  expect developed([Pixel { haze: white }, Pixel { haze: white }]) == ["#bcbcbc", "#bcbcbc"]
+}

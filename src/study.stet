@@ -16,11 +16,10 @@ pub type Study { pub readonly shots: List<Shot>, pub readonly recommended: Int }
   }
 
 pub fn Study.new(plan: Plan, width: Width) -> Study {
-  // Each arrangement is scored in its place, just as it would be alone in the dive's own scene.
+  // Each arrangement is shot in its place, just as it would be alone in the dive's own scene.
   claim if succeeds {
     result.shots.size == plan.arrangements.size and every index, arrangement in plan.arrangements {
-      result.shots[index].arrangement.name == arrangement.name
-        and is_taken_in(result.shots[index], Scene(plan.dive, width), arrangement)
+      is_taken_in(result.shots[index], Scene(plan.dive, width), arrangement)
     }
   }
 
@@ -43,9 +42,13 @@ pub proof fn only_its_lamps_count(plan: Plan, at: Size, other: Plan, other_at: S
 
 pub fn Study.best(self) -> read Shot { @shots[@recommended] }
 
-// The shot's scores are those of the scene, as it is, under just the arrangement's lamps.
+// The shot's scores and its picture are both of one exposure: that of the scene, as it is, under
+// just the arrangement's lamps.
 spec fn is_taken_in(shot: Shot, scene: Scene, arrangement: Arrangement) -> Bool {
-  scene.beams_of(arrangement) returns beams and Scores.of(scene.expose(beams)) == shot.scores
+  identical(shot.arrangement, arrangement)
+    and scene.beams_of(arrangement) returns beams
+    and Scores.of(scene.expose(beams)) == shot.scores
+    and Picture.develop(scene.expose(beams)) == shot.picture
 }
 
 fn shoot(scene: Scene, arrangement: Arrangement) -> Shot {

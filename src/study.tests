@@ -18,6 +18,12 @@ test "in murky water, a lamp on an arm beats one beside the lens" {
   expect study.shots[0].scores.haze > study.shots[1].scores.haze
 }
 
+test "a picture is lit from the side that its arrangement's lamp is on" {
+  shots = study_of([one_lamp("Left", -1.5), one_lamp("Right", 1.5)]).shots
+  rows = shots.map(shot => shot.picture.pixels[6 * 18..7 * 18].map(color => color.green()))
+  expect rows[0][6] > rows[0][11] and rows[1][6] < rows[1][11]
+}
+
 test "a lamp brings back red that daylight has lost" {
   red_ball = Blob { ..ball(0.2), color: colors.rgb(255, 40, 20) }
   dive = Dive { depth: 25, murkiness: 1, distance: 1, daylight: 2000, blobs: [red_ball] }
