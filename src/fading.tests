@@ -1,4 +1,8 @@
-import ./helpers { night_dive }
+import ./helpers { ball, is_close, night_dive }
+import ./plan { Intensity }
+import ./water { Murkiness }
+
+type Meters = F64 where 0.5 <= it <= 20
 
 // How much red there is beside green, in the middle of a picture of a white ball.
 fn redness(frame: Frame) -> F64 {
@@ -29,4 +33,58 @@ test "the depths are in order, and have the dive's" (own: Depth) {
   depths = depths_to_show(own)
   expect depths.has(own)
   for next in 1..5 { expect depths[next - 1] < depths[next] }
+}
+
+test "by day, the light that's left has come down to the subject and on to the camera" (
+  murkiness: Murkiness,
+  distance: Meters,
+) {
+  frames = with_depth(Dive { ..night_dive(), murkiness, distance, depth: 12 }, 12)
+  expect frames[0].left == Spectrum.flat(1)
+
+  // On the way down, only 8% of what's scattered is lost. On the way to the camera, all of it is.
+  water = Water(murkiness)
+  for index, depth in [0.0, 5.0, 12.0, 30.0, 60.0] {
+    expected = water.absorption.map(absorbed => {
+      (-absorbed * (depth + distance) - water.scattering * (0.08 * depth + distance)).exp()
+    })
+
+    expect is_close(frames[index + 1].left, expected)
+  }
+}
+
+test "under the lamp, the light that's left has made both trips" (
+  murkiness: Murkiness,
+  distance: Meters,
+) {
+  frames = with_distance(Dive { ..night_dive(), murkiness, distance }, 12)
+  expect frames.size == 6
+  for index, extra in [0.0, 1.0, 2.0, 4.0, 6.0, 9.0] {
+    // The lamp is half of the distance to the camera's left, and 0.4 of it above.
+    back = distance + extra
+    out = back * (1 + 0.5 * 0.5 + 0.4 * 0.4).sqrt()
+    expected = Water(murkiness).fade_rate().map(rate => (-rate * (out + back)).exp())
+    expect is_close(frames[index].left, expected)
+  }
+}
+
+// So close up, in clear water, there's too little haze to tint the ball.
+test "a white ball's picture has the cast of the light that's said to be left" {
+  dive = Dive { ..night_dive(), murkiness: 0, depth: 5, distance: 0.5, blobs: [ball(0.01)] }
+  for frame in with_depth(dive, 30)[..3] + with_distance(dive, 30)[..3] {
+    shown = Spectrum.of(frame.picture.pixels[10 * 30 + 15]).to_rgb()
+    left = frame.left.to_rgb()
+    expect (shown.red / shown.green).is_near(left.red / left.green, 0.02)
+  }
+}
+
+test "the strips use their own lighting, whatever the dive's daylight is" (daylight: Intensity) {
+  dive = Dive { ..night_dive(), murkiness: 0 }
+  expect with_depth(Dive { ..dive, daylight }, 12) == with_depth(dive, 12)
+  expect with_distance(Dive { ..dive, daylight }, 12) == with_distance(dive, 12)
+}
+
+test "distances over 1000 m are left out" {
+  frames = with_distance(Dive { ..night_dive(), distance: 998 }, 12)
+  expect frames.map(frame => frame.title) == ["998 m away (this dive)", "999 m away", "1000 m away"]
 }
