@@ -78,6 +78,18 @@ test "the sheet shows what was printed, and marks just the recommended shot" wit
   })
 }
 
+test "the sheet has the shots at the width asked for, and each strip at half of it" with scenarios {
+  parsed = plan.parse(sample)
+  by_depth = fading.with_depth(parsed.dive, 15)
+  by_distance = fading.with_distance(parsed.dive, 15)
+  expected = sheet.of(parsed.dive, Study(parsed, 30), by_depth, by_distance)
+  with_tool(() => {
+    write_file("sheet.svg", "an older sheet")
+    expect run_command("plan.json sheet.svg --width 30").exit_code == 0
+    expect read_file("sheet.svg") == expected
+  })
+}
+
 test "the sheet never replaces the plan" with scenarios {
   with_tool(() => {
     expect run_command("plan.json ./plan.json") == refusal(2, "the sheet would replace the plan")

@@ -1,0 +1,165 @@
+// These tests read the sheet back as a viewer would, by where each thing ends up on the page.
+import ./helpers { night_dive }
+import ./plan { Arrangement, Lamp, Plan }
+
+// An element, with the text that follows it, at its place on the whole sheet.
+data Mark { tag: Text, text: Text, x: F64, y: F64 }
+
+// A card, with all that's drawn over it.
+data Card { x: F64, y: F64, width: F64, height: F64, marks: List<Mark> }
+
+fn Mark.is_a(self, name: Str) -> Bool { @tag.starts_with("{name} ") }
+
+fn Mark.value(self, name: Str) -> Text? {
+  rest = try @tag.cut_text(" {name}='").1
+  "{rest.cut('\'').0}"
+}
+
+fn Mark.number(self, name: Str) -> F64? { (try @value(name)).to_float() }
+
+fn marks_of(svg: Str) -> List<Mark> {
+  var marks = List<Mark>(), origins: List<(F64, F64)> = [(0, 0)]
+  for piece in svg.split('<') {
+    (tag, some(text)) = piece.cut('>') else continue
+    (left, top) = origins.last() else panic("no group is closed twice")
+    mark = Mark { tag: tag.replace(`"`, "'"), text, x: left, y: top }
+    if tag == "/g" {
+      _ = origins.pop()
+    } else if mark.is_a("g") {
+      shift = tag.split_in(ascii_set("( )")).filter_map(word => word.to_float())
+      origins.push((left + shift[0], top + shift[1]))
+    } else if not tag.starts_with("/") {
+      // A coordinate that's left out is 0.
+      x = left + (mark.number("x") else mark.number("cx") else 0)
+      y = top + (mark.number("y") else mark.number("cy") else 0)
+      marks.push(Mark { ..mark, x, y })
+    }
+  }
+
+  marks
+}
+
+// The cards in reading order.
+fn cards_of(svg: Str) -> List<Card> {
+  marks = marks_of(svg)
+  var cards = List<Card>()
+  for back in marks.filter(mark => mark.is_a("rect") and mark.value("fill") == card) {
+    width = back.number("width") else panic("a card has a width")
+    height = back.number("height") else panic("a card has a height")
+    over = marks.filter(mark => 0 <= mark.x - back.x < width and 0 <= mark.y - back.y < height)
+    cards.push(Card { x: back.x, y: back.y, width, height, marks: over })
+  }
+
+  cards.sorted_by(it => (it.y, it.x))
+}
+
+fn Card.all(self, name: Str) -> List<Mark> { @marks.filter(mark => mark.is_a(name)) }
+
+fn Card.texts(self) -> List<Text> { @all("text").map(mark => mark.text) }
+
+// The card has just this picture, right across it and not stretched.
+fn Card.expect_picture(self, picture: Picture) {
+  [shown] = @all("image") else panic("a card has one picture")
+  expect shown.value("href") == "data:image/png;base64,{codec.base64(png.encode(picture))}"
+  expect shown.x == @x and shown.y == @y and shown.number("width") == @width
+  expect shown.number("height") == @width * F64(picture.height) / F64(picture.width)
+}
+
+const dive = Dive { ..night_dive(), murkiness: 0.5, daylight: 300 }
+
+// Arrangement n has n lamps, and no two of them are in the same place.
+fn study_of(count: Int) -> Study {
+  arrangements = List.filled_by(count, n => {
+    lamps = List.filled_by(n, k => Lamp { at: [F64(n) / 5, 0, F64(k) / 5], lumens: 1000 })
+    Arrangement { name: "Trial {n}", lamps }
+  })
+
+  Study(Plan { dive, arrangements }, 12)
+}
+
+test "each shot's card has its own picture, name, scores and lamps" {
+  study = study_of(each(1, 3, 4, 7))
+  map = LampMap(dive.distance, study.shots.map(shot => shot.arrangement))
+  cards = cards_of(of(dive, study, [], []))
+  expect cards.size == study.shots.size
+  for index, shot in study.shots {
+    cards[index].expect_picture(shot.picture)
+
+    scores = shot.scores
+    var texts: List<Text> = [
+      "Trial {index}",
+      "Contrast {scores.contrast}",
+      "Color kept {scores.color}% · Haze {scores.haze}%",
+    ]
+    if index == study.recommended { texts.push("RECOMMENDED") }
+    expect cards[index].texts() == texts
+    expect cards[index].marks.any(mark => mark.value("stroke") == gold)
+      == (index == study.recommended)
+
+    // There's a bulb for each lamp, where the map of all the arrangements puts it.
+    bulbs = cards[index].all("circle").map(mark => mark.tag)
+    on_map = marks_of(map.draw(shot.arrangement.lamps).text()).filter(mark => mark.is_a("circle"))
+    expect bulbs.size == index and bulbs == on_map.map(mark => mark.tag)
+  }
+}
+
+test "the heading gives the dive, and the recommendation as it's printed" {
+  study = study_of(3)
+  texts = marks_of(of(dive, study, [], [])).filter(mark => mark.is_a("text")).map(mark => mark.text)
+  expect texts[1]
+    == "10 m deep · 1.5 m from the camera · murkiness 0.5 of 10 · 300 lux of daylight at the surface"
+  expect report.of(study).ends_with("\n{texts[2]}\n")
+}
+
+test "each strip has its own frames under its heading, and every card is on the page" {
+  count = each(1, 3, 4)
+  (by_depth, by_distance) = (fading.with_depth(dive, 12), fading.with_distance(dive, 12))
+  svg = of(dive, study_of(count), by_depth, by_distance)
+  (marks, cards) = (marks_of(svg), cards_of(svg))
+  expect cards.size == count + 12
+  for index, frame in by_depth + by_distance {
+    shown = cards[count + index]
+    shown.expect_picture(frame.picture)
+    expect shown.texts().size == 2 and shown.texts()[0] == frame.title
+    expect shown.marks.map(mark => mark.tag) == marks_of(frame_card(frame).xml()).map(it => it.tag)
+
+    above = marks.filter(mark => mark.is_a("text") and mark.y < shown.y).max_by(mark => mark.y)
+    expect above is some(title)
+      and title.text.starts_with(if index < 6 { "With depth," } else { "With distance," })
+  }
+
+  (some(width), some(height)) =
+    (marks[0].number("width"), marks[0].number("height")) else panic("the sheet has a size")
+  expect cards.all(it => it.x + it.width < width and it.y + it.height < height)
+}
+
+fn card_for(left: Spectrum) -> Card {
+  picture = Picture { width: 1, height: 1, pixels: [dive.blobs[0].color] }
+  cards_of(frame_card(Frame { title: "Trial", picture, left }).xml())[0]
+}
+
+test "a frame says how bright the light that's left is, with a bar for each band" {
+  shown =
+    card_for(Spectrum { violet: 0.3, blue: 0.7, green: 0.5, yellow: 0.4, orange: 0.1, red: 0 })
+
+  // That's 21.26% of 0.05 for red, 71.52% of 0.45 for green and 7.22% of 0.5 for blue.
+  expect shown.texts() == ["Trial", "36.9% of light left"]
+
+  bars = shown.all("rect")[1..].sorted_by(bar => bar.x)
+  expect bars.filter_map(bar => bar.number("height")) == [10, 22, 16, 13, 4, 1]
+  expect bars.filter_map(bar => bar.value("fill"))
+    == ["#8f6bff", "#3d9bff", "#35d07f", "#d9e04a", "#ff9a3d", "#ff4d4d"]
+}
+
+test "a frame with next to no light left says so" {
+  expect card_for(Spectrum.flat(0.0011)).texts()[1] == "0.1% of light left"
+  expect card_for(Spectrum.flat(each(0.0, 0.0009))).texts()[1] == "Under 0.1% of light left"
+  expect card_for(Spectrum.flat(0)).all("rect")[1..].all(bar => bar.number("height") == 1)
+}
+
+test "a long name is cut short under its picture, but not in the recommendation" {
+  name = "0123456789".repeat(4)
+  svg = of(dive, Study(Plan { dive, arrangements: [Arrangement { name, lamps: [] }] }, 12), [], [])
+  expect cards_of(svg)[0].texts()[0] == "{name[..31]}…"
+  expect svg.contains(">Recommended: {name} (")
+}
