@@ -28,6 +28,15 @@ table Exit    | code: u8 {
 
 data Failure { exit: Exit, message: Text }
 
+// The only file that's ever changed is the sheet, once it's been found not to be the plan.
+claim never uses files except [files.read, io.save]
+
+claim before io.save(path, _) {
+  any cli.read<Options>(_, _, _, _, _) returned options {
+    path == options.sheet.path() and io.is_same_file(options.plan.path(), path) returned false
+  }
+}
+
 fn read_plan(options: Options) -> List<u8> {
   overwrites_plan = io.is_same_file(options.plan.path(), options.sheet.path())
   if overwrites_plan {
@@ -38,6 +47,22 @@ fn read_plan(options: Options) -> List<u8> {
 }
 
 fn run(options: Options) {
+  // The table that's printed and the sheet that's saved come from one study of the plan's file.
+  claim if succeeds {
+    any io.read(path, _) returned source {
+      path == options.plan.path() and any study_and_sheet(studied, width) returned made {
+        studied == source
+          and width == options.width
+          and io.save(_, made.1.bytes) returned _
+          and io.printed() == report.of(made.0).bytes
+      }
+    }
+  }
+
+  // The sheet is saved just once, and no scores are printed unless it has been.
+  claim io.save.calls.size <= 1
+  claim before io.with_stdout(_) { io.save returned _ }
+
   source = read_plan(options) catch io.Error(e) {
     fail Failure { exit: :bad_command, message: "{e}" }
   }
@@ -56,6 +81,16 @@ fn run(options: Options) {
 }
 
 fn study_and_sheet(source: [u8], width: Width) -> (Study, Text) {
+  // The sheet is drawn from the study that's returned, with each series of frames in its own strip.
+  claim if succeeds {
+    plan.parse(source) returns given
+      and Study(given, width) returns study
+      and identical(result.0, study)
+      and fading.with_depth(given.dive, max(width / 2, min_width)) returns by_depth
+      and fading.with_distance(given.dive, max(width / 2, min_width)) returns by_distance
+      and result.1 == sheet.of(given.dive, study, by_depth, by_distance)
+  }
+
   parsed = plan.parse(source)
   study = Study(parsed, width)
   small = max(width / 2, min_width)

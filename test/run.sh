@@ -41,3 +41,15 @@ for image in sheet.findall(".//{*}image"):
 
 assert sizes == [(480, 320)] * 2 + [(240, 160)] * 12, sizes
 CHECK
+
+# The plan is safe under another name too.
+cp plan.json kept.json
+ln -s plan.json soft.svg
+ln plan.json hard.svg
+for link in soft.svg hard.svg; do
+  code=0
+  "$PROGRAM" plan.json "$link" --width 12 2> complaint || code=$?
+  [ "$code" = 2 ]
+  grep -q 'the sheet would replace the plan' complaint
+  cmp plan.json kept.json
+done
