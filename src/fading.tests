@@ -1,5 +1,5 @@
 import ./helpers { ball, is_close, night_dive }
-import ./plan { Intensity }
+import ./plan { Arrangement, Intensity }
 import ./water { Murkiness }
 
 type Meters = F64 where 0.5 <= it <= 20
@@ -87,4 +87,35 @@ test "the strips use their own lighting, whatever the dive's daylight is" (dayli
 test "distances over 1000 m are left out" {
   frames = with_distance(Dive { ..night_dive(), distance: 998 }, 12)
   expect frames.map(frame => frame.title) == ["998 m away (this dive)", "999 m away", "1000 m away"]
+}
+
+// The dive as an arrangement with these lamps would show it.
+fn photograph(dive: Dive, lamps: List<Lamp>) -> Picture {
+  scene = Scene(dive, 12)
+  Picture.develop(scene.expose(scene.beams_of(Arrangement { name: "Trial", lamps })))
+}
+
+test "each depth is pictured in the dive's own water, under 20000 lux" {
+  dive = Dive { ..night_dive(), murkiness: 4, depth: 120, seed: 3 }
+  frames = with_depth(dive, 12)
+  for index, depth in [0.0, 5.0, 15.0, 30.0, 120.0] {
+    expect frames[index + 1].picture == photograph(Dive { ..dive, depth, daylight: 20_000 }, [])
+  }
+}
+
+test "each distance is pictured in the dive's own water, with the lamp turned up to match" {
+  dive = Dive { ..night_dive(), murkiness: 4, distance: 1, seed: 3 }
+  frames = with_distance(dive, 12)
+  for index, distance in [1.0, 2.0, 3.0, 5.0, 7.0, 10.0] {
+    lumens = 4000 * distance * distance
+    lamp = Lamp { at: [-0.5 * distance, 0.4 * distance, 0], lumens, beam: 60 }
+    expect frames[index].picture == photograph(Dive { ..dive, distance }, [lamp])
+  }
+}
+
+test "no water and no speck has any part in the true colors" {
+  true_colors = with_depth(night_dive(), 12)[0].picture
+  other_sea = Dive { ..night_dive(), murkiness: 9, depth: 300, seed: 5 }
+  expect with_depth(other_sea, 12)[0].picture == true_colors
+  expect "{true_colors.pixels[0]}" == "#000000"
 }
