@@ -21,6 +21,12 @@ test "the subject never touches the edge of the frame" (
   }
 }
 
+test "the frame fits the widest blob, wherever it's listed" {
+  var blobs = List.filled(3, ball(0.1))
+  blobs[each(0..3)] = ball(0.5)
+  expect Camera(Subject(blobs, []), 2, 60) == Camera(Subject([ball(0.5)], []), 2, 60)
+}
+
 test "the subject fills most of the frame's height, with up at the top" {
   subject = Subject([ball(0.2)], [])
   camera = Camera(subject, each(2.0, 50.0), 60)
@@ -30,4 +36,12 @@ test "the subject fills most of the frame's height, with up at the top" {
 
 expect Camera(Subject([ball(1)], []), 1, 60) fails Problem {
   message: "blobs[0] has to be at least 1 cm in front of the camera",
+}
+
+test "every blob has to be a centimeter in front of the camera" {
+  subject = Subject([ball(0.1), ball(1)], [])
+  expect Camera(subject, 1.011, 60) succeeds
+  expect Camera(subject, 1.009, 60) fails Problem {
+    message: "blobs[1] has to be at least 1 cm in front of the camera",
+  }
 }

@@ -2,6 +2,20 @@ import colors
 import ./helpers { ball, white }
 import ./plan { Length, Offset, Tilt }
 
+// A blob that's small enough, and near enough to the others, for a ray to meet several.
+type Near = F64 where -0.5 <= it <= 0.5
+type Small = F64 where 0.05 <= it <= 0.6
+data Part { at: [Near; 3], radii: [Small; 3], tilt: Tilt, red: u8 }
+
+fn Part.blob(self) -> Blob {
+  Blob {
+    at: [@at[0], @at[1], @at[2]],
+    radii: [@radii[0], @radii[1], @radii[2]],
+    tilt: @tilt,
+    color: colors.rgb(@red, 0, 0),
+  }
+}
+
 fn from_front(x: F64, y: F64) -> Ray { Ray { from: point(x, y, -5), direction: point(0, 0, 1) } }
 
 fn hit_at(subject: Subject, x: F64, y: F64) -> Hit {
@@ -14,6 +28,21 @@ test "a ray meets the nearest blob, whichever is listed first" {
   hit = hit_at(Subject(blobs, []), 0, 0)
   expect hit.distance == 3.5 and hit.normal == point(0, 0, -1)
   expect hit.reflectance.to_rgb().to_color() == near.color
+}
+
+test "a subject of many blobs is hit, and blocks light, just as the nearest one would alone" (
+  first: Part,
+  others: List<Part>,
+  through: [Near; 2],
+) {
+  blobs = [first.blob()] + others.map(part => part.blob())
+  ray = from_front(through[0], through[1])
+  nearest = blobs.filter_map(blob => Subject([blob], []).first_hit(ray)).min_by(hit => hit.distance)
+  subject = Subject(blobs, [])
+  expect subject.first_hit(ray) == nearest
+  for meters in [4.0, 4.5, 5.0, 9.0] {
+    expect subject.blocks(ray, meters) == (nearest is some(hit) and hit.distance < meters)
+  }
 }
 
 test "a tilt turns a blob counterclockwise" {
@@ -48,6 +77,17 @@ test "a patch glows within its radius" {
   expect hit_at(subject, 0.5, 0.05).glow == Spectrum.flat(8)
   expect 0 < hit_at(subject, 0.5, 0.15).glow.red < 8
   expect hit_at(subject, 0.5, 0.21).glow == dark
+}
+
+test "every patch glows in its own color, on whichever blob it's on, and overlaps add up" {
+  blobs = [ball(1), Blob { ..ball(0.5), at: [3, 0, 0] }]
+  red = Glow { at: [3, 0], radius: 0.2, color: colors.rgb(255, 0, 0), nits: 8 }
+  subject = Subject(blobs, [red, Glow { ..red, color: white }, Glow { ..red, at: [0, 0.5] }])
+  expect hit_at(subject, 3, 0).glow == Spectrum { ..Spectrum.flat(8), orange: 16, red: 16 }
+  expect hit_at(subject, 0, 0.5).glow == Spectrum { ..dark, orange: 8, red: 8 }
+  expect Subject(blobs, [red, Glow { ..red, at: [0, 3] }]) fails Problem {
+    message: "the center of glows[1] isn't on any blob",
+  }
 }
 
 test "a subject with nothing to see, or a patch that misses it, is refused" {
