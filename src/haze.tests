@@ -54,6 +54,21 @@ test "a ray that stays outside the beam picks up no glare" {
   expect mean_glare(ahead, 50, beam, Water(10), Subject([ball(0.2)], [])) == dark
 }
 
+// Rounding can put the place where such a ray leaves the beam before the one where it enters.
+test "a ray that ends just as it enters a beam never picks up negative glare" {
+  subject = Subject([ball(0.2)], [])
+  for tenths in 1..40 {
+    for width in 5..60 {
+      beam = beam_of(Lamp { at: [F64(tenths) / 10, 0, 1], lumens: 1e9, beam: F64(width) })
+      (enters, _) = crossing(ahead, 50, beam) else panic("it's aimed at a place on the ray")
+      for nudge in -3..=3 {
+        meters = enters * (1 + F64(nudge) * F64.epsilon())
+        expect bands(glare(ahead, meters, beam, Water(2), subject, 0.5)).all(band => band >= 0)
+      }
+    }
+  }
+}
+
 test "a lamp beside the lens glares far more than one out on an arm" {
   subject = Subject([ball(0.2)], [])
   beside = beam_of(Lamp { at: [0.1, 0, 0], lumens: 1000 })

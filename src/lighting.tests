@@ -1,6 +1,6 @@
 import colors
 import ./helpers { ball, bands, is_close, white }
-import ./plan { Blob, Glow }
+import ./plan { BeamAngle, Blob, Glow, Offset }
 import ./water { Murkiness }
 
 type Meters = F64 where 0.5 <= it <= 20
@@ -51,6 +51,28 @@ test "no lamp light gets to a spot that's shadowed, facing away or outside the b
   expect nose_light(shaded, 2, [lamp], Water(0)) == dark
   expect nose_light(subject, 2, [Lamp { ..lamp, at: [0, 0, 6] }], Water(0)) == dark
   expect nose_light(subject, 2, [Lamp { ..lamp, aim: [2, 0, 0], beam: 80 }], Water(0)) == dark
+}
+
+// The angle is worked out from the plan's own numbers, and not from the Beam's.
+test "a lamp lights just the places within half its beam angle of its aim" (
+  at: [Offset; 3],
+  aim: [Offset; 3],
+  spot: [Offset; 3],
+  width: BeamAngle,
+) {
+  beam = Beam.of(Lamp { at, aim, lumens: 1000, beam: width }, point(0, 0, -2)) else return
+  from = point(at[0], at[1], at[2] - 2)
+  (to_aim, to_spot) =
+    (point(aim[0], aim[1], aim[2]) - from, point(spot[0], spot[1], spot[2]) - from)
+  out_of_the_way = Subject([Blob { ..ball(0.001), at: [987, 654, 321] }], [])
+  expect beam.arrival_at(from + to_aim, Water(0), out_of_the_way) is not none
+
+  // Rounding decides for a place that's right on the edge, or at the lamp.
+  degrees = to_aim.cross(to_spot).length().atan2(to_aim.dot(to_spot)).to_degrees()
+  if to_spot.length() > 1e-3 and (degrees - width / 2).abs() > 1e-3 {
+    expect (beam.arrival_at(from + to_spot, Water(0), out_of_the_way) is not none)
+      == (degrees < width / 2)
+  }
 }
 
 test "a beam of any width gives out the lamp's lumens" {

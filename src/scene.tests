@@ -1,7 +1,7 @@
 import math { pi }
 import ./helpers { ball, night_dive }
 import ./plan { Lamp }
-import ./water { Murkiness }
+import ./water { Depth, Murkiness }
 
 type Meters = F64 where 2 <= it <= 12
 
@@ -38,6 +38,26 @@ test "in a whole exposure, lamp light has faded on both trips" (
   for share in [seen.red / expected.red, seen.green / expected.green, seen.blue / expected.blue] {
     expect share.is_near(1, 0.01)
   }
+}
+
+test "daylight in an exposure has faded all the way down" (depth: Depth, murkiness: Murkiness) {
+  dive = Dive { ..night_dive(), murkiness, daylight: 1000, depth: 0 }
+  at_surface = exposed(dive, []).pixels
+  left = Water(murkiness).daylight_left_at(depth)
+
+  // A channel is made of two bands, so it keeps no more than the one that fades more slowly.
+  for index, pixel in exposed(Dive { ..dive, depth }, []).pixels {
+    above = at_surface[index].subject + at_surface[index].haze
+    most = above.blue * max(left.violet, left.blue) * (1 + 1e-9) + F64.smallest_normal()
+    expect (pixel.subject + pixel.haze).blue <= most
+  }
+}
+
+test "open water is followed out of sight, however far away the subject is" {
+  scene = Scene(Dive { ..night_dive(), murkiness: 0, daylight: 1000, distance: 990 }, 30)
+  ray = scene.camera.ray(0, 0)
+  endless = haze.veil(ray, F64.infinity(), scene.daylight, scene.water).to_rgb()
+  expect scene.trace(ray, [], 0.5) == Pixel { haze: endless }
 }
 
 // If the specks or the sampled places moved from one exposure to the next, this couldn't hold.
