@@ -3,6 +3,8 @@ import unicode
 import ./study { Study }
 
 pub fn of(study: Study) -> Text {
+  claim result.ends_with("\n{recommendation(study)}\n")
+
   var rows: List<List<Text>> = [["Arrangement", "Contrast", "Color kept", "Haze"]]
   for shot in study.shots {
     scores = shot.scores
@@ -13,5 +15,9 @@ pub fn of(study: Study) -> Text {
 }
 
 pub fn recommendation(study: Study) -> Text {
+  // It names the shot that Study's claims are about.
+  spec shot = study.shots[study.recommended]
+  claim result == "Recommended: {shot.arrangement.name} (contrast {shot.scores.contrast})"
+
   "Recommended: {study.best().arrangement.name} (contrast {study.best().scores.contrast})"
 }

@@ -53,3 +53,11 @@ for link in soft.svg hard.svg; do
   grep -q 'the sheet would replace the plan' complaint
   cmp plan.json kept.json
 done
+
+# Scores that couldn't be printed are lost output.
+if [ -w /dev/full ]; then
+  code=0
+  "$PROGRAM" plan.json sheet.svg --width 12 > /dev/full 2> complaint || code=$?
+  [ "$code" = 3 ]
+  grep -q "the scores weren't printed" complaint
+fi

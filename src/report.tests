@@ -1,0 +1,33 @@
+import ./helpers { night_dive }
+import ./plan { Arrangement, Dive, Lamp, Plan }
+
+// With so few places for a lamp, a plan often has a tie.
+type Arm = Int where 0 <= it <= 3
+type Arms = List<Arm> where 1 <= it.size <= 9
+
+test "the table has every arrangement, and the first of its best is recommended" (arms: Arms) {
+  arrangements = List.filled_by(arms.size, n => {
+    Arrangement { name: "Trial{n}", lamps: [Lamp { at: [F64(arms[n]) / 4, 0, 0], lumens: 1000 }] }
+  })
+
+  study = Study(Plan { dive: Dive { ..night_dive(), murkiness: 0 }, arrangements }, 12)
+  printed = of(study)
+  lines = printed.lines()
+  expect lines.size == arms.size + 3
+
+  // The winner is picked as its reader would, from the printed figures alone.
+  var winner = "", best = -1.0
+  for index, shot in study.shots {
+    [name, contrast, color, haze] = lines[index + 1].words().list() else panic("it's a row")
+    expect name == "Trial{index}" and contrast == "{shot.scores.contrast}"
+    expect color == "{shot.scores.color}%" and haze == "{shot.scores.haze}%"
+
+    figure = contrast.to_float() else panic("it's a number")
+    if figure > best {
+      winner = "{name} (contrast {contrast})"
+      best = figure
+    }
+  }
+
+  expect lines.last() == "Recommended: {winner}"
+}
