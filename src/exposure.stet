@@ -18,9 +18,22 @@ pub Pixel is vector
 pub data Exposure { width: Int, height: Int, pixels: List<Pixel> }
 
 pub fn Exposure.mean(self, measure: fn(Pixel) -> F64) -> F64 {
+  claim identical(result, added_up(@pixels.map(pixel => measure(pixel))) / F64(@pixels.size))
+
   var total = 0.0
-  for pixel in @pixels { total += measure(pixel) }
+  for index, pixel in @pixels {
+    invariant identical(total, added_up(@pixels.map(each => measure(each))[..index]))
+
+    total += measure(pixel)
+  }
+
   total / F64(@pixels.size)
+}
+
+// A sum from left to right, rounded at each step.
+pub spec fn added_up(values: [F64]) -> F64 {
+  last = values.last() else return 0
+  added_up(values[..values.size - 1]) + last
 }
 
 // Spreads a speck over its disc, so that the frame's mean haze goes up by just `light`.

@@ -1,5 +1,7 @@
 // What an exposure is worth to the photographer, and which of several is best.
-import ./exposure { Exposure, Pixel }
+part proofs/scores
+
+import ./exposure { Exposure, Pixel, added_up }
 import ./spectrum { Rgb }
 
 // Light this dim, in nits, is lost in the sensor's noise, even in water with no haze at all.
@@ -26,10 +28,7 @@ pub fn Scores.of(exposure: Exposure) -> Scores? {
 
   // Each part of the subject counts alike, so one hot spot can't make up for a dark remainder.
   noise = exposure.mean(pixel => pixel.haze.brightness()) + sensor_noise
-  contrast = exposure.mean(pixel => {
-    own = pixel.subject.brightness()
-    pixel.cover * share(own, own + pixel.cover * noise)
-  })
+  contrast = exposure.mean(pixel => standing_out(pixel, noise))
 
   paint = exposure.mean(pixel => total(pixel.paint))
   color = exposure.mean(pixel => total(pixel.paint) * hue_kept(pixel))
@@ -51,6 +50,64 @@ spec fn is_unlit(pixel: Pixel) -> Bool {
     and pixel.paint.blue >= 0
 }
 
+// With the subject's own light unchanged, more haze, of any color and in any pixels, never raises
+// Contrast or Color kept.
+pub proof fn haze_never_earns_a_score(hazy: Exposure, clear: Exposure) {
+  require is_hazier(hazy.pixels, clear.pixels)
+
+  claim if Scores.of(hazy) returns some(worse) {
+    if Scores.of(clear) returns some(better) {
+      worse.contrast <= better.contrast and worse.color <= better.color
+    }
+  }
+
+  (thick, thin) = (hazy.pixels, clear.pixels)
+  wholes_are_equal(thick, thin)
+  noise_rises(thick, thin)
+  contrast_falls(thick, thin, noise_in(thick), noise_in(thin))
+  percent_rises(
+    mean_of(thick.map(pixel => standing_out(pixel, noise_in(thick)))),
+    mean_of(thin.map(pixel => standing_out(pixel, noise_in(thin)))),
+    mean_of(thin.map(pixel => pixel.cover)),
+  )
+
+  color_falls(thick, thin)
+  percent_rises(
+    mean_of(thick.map(pixel => total(pixel.paint) * hue_kept(pixel))),
+    mean_of(thin.map(pixel => total(pixel.paint) * hue_kept(pixel))),
+    mean_of(thin.map(pixel => total(pixel.paint))),
+  )
+}
+
+// This is more than the widest picture has.
+const max_pixels = 10_000_000
+
+spec fn is_hazier(hazy: [Pixel], clear: [Pixel]) -> Bool {
+  0 < clear.size <= max_pixels
+    and hazy.size == clear.size
+    and every index, pixel in clear { has_more_haze(hazy[index], pixel) }
+}
+
+// The two differ only in their haze, and the first has at least as much in each channel.
+spec fn has_more_haze(hazy: Pixel, clear: Pixel) -> Bool {
+  opaque
+
+  identical(hazy, Pixel { ..clear, haze: hazy.haze })
+    and hazy.haze.red >= clear.haze.red
+    and hazy.haze.green >= clear.haze.green
+    and hazy.haze.blue >= clear.haze.blue
+    and is_light(clear.subject)
+    and is_light(clear.haze)
+    and is_light(hazy.haze)
+    and is_light(clear.paint)
+    and 0 <= clear.cover <= 1
+}
+
+// The limit is far beyond the light of any lamp that a plan may have.
+spec fn is_light(light: Rgb) -> Bool {
+  0 <= light.red <= 1e30 and 0 <= light.green <= 1e30 and 0 <= light.blue <= 1e30
+}
+
 // The position of the highest score, or of the first of them in a tie.
 pub fn first_best(scores: [Percent]) -> Int {
   require not scores.is_empty()
@@ -65,6 +122,12 @@ pub fn first_best(scores: [Percent]) -> Int {
   }
 
   best
+}
+
+// What a pixel adds to the contrast, from 0 up to its cover.
+fn standing_out(pixel: Pixel, noise: F64) -> F64 {
+  own = pixel.subject.brightness()
+  pixel.cover * share(own, own + pixel.cover * noise)
 }
 
 // How much of the true mix of red, green and blue the subject's own light supplies, from 0 to 1.
