@@ -32,6 +32,11 @@ pub fn Scores.of(exposure: Exposure) -> Scores? {
 
   paint = exposure.mean(pixel => total(pixel.paint))
   color = exposure.mean(pixel => total(pixel.paint) * hue_kept(pixel))
+  prove if exposure.pixels.all(pixel => is_unlit(pixel)) { is_nothing(color) } by {
+    unlit_adds_no_color(exposure.pixels)
+  }
+
+  proof nothing_is_no_percent(color, paint)
 
   veil = exposure.mean(pixel => pixel.cover * pixel.haze.brightness())
   own = exposure.mean(pixel => pixel.subject.brightness())

@@ -1,6 +1,43 @@
-// Why more haze never earns a score. Haze is only ever divided by, and rounding keeps numbers in
-// order, so each step of a score keeps that order too. The bounds only rule out an overflow.
+// The lemmas behind the claims on the scores.
 part of scores
+
+// A true color that's infinite makes the sum NaN, which `percent` never turns into a score.
+proof fn unlit_adds_no_color(pixels: [Pixel]) {
+  spec kept = pixels.map(pixel => total(pixel.paint) * hue_kept(pixel))
+
+  claim if pixels.all(pixel => is_unlit(pixel)) { is_nothing(added_up(kept)) }
+
+  if pixels.all(pixel => is_unlit(pixel)) {
+    prove every i in 0..pixels.size { is_nothing(kept[i]) } by { unlit_keeps_no_hue(pixels[i]) }
+    nothing_adds_up(kept)
+  }
+}
+
+spec fn is_nothing(value: F64) -> Bool { value == 0 or value.is_nan() }
+
+proof fn unlit_keeps_no_hue(pixel: Pixel) {
+  require is_unlit(pixel)
+
+  claim is_nothing(total(pixel.paint) * hue_kept(pixel))
+}
+
+proof fn nothing_adds_up(values: [F64]) {
+  require every value in values { is_nothing(value) }
+  decreases values.size
+
+  claim is_nothing(added_up(values))
+
+  if values.size > 0 { nothing_adds_up(values[..values.size - 1]) }
+}
+
+proof fn nothing_is_no_percent(value: F64, whole: F64) {
+  claim if is_nothing(value) {
+    if percent(value, whole) returns score { score == 0 }
+  }
+}
+
+// The rest say why more haze never earns a score. Haze is only ever divided by, and rounding keeps
+// numbers in order, so each step of a score keeps that order too. The bounds rule out an overflow.
 
 spec fn mean_of(values: [F64]) -> F64 { added_up(values) / F64(values.size) }
 
