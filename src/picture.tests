@@ -30,3 +30,11 @@ test "one hot spot doesn't darken the rest, and bright water isn't washed out" {
   // Even water comes out at half of full white.
   expect developed([Pixel { haze: white }, Pixel { haze: white }]) == ["#bcbcbc", "#bcbcbc"]
 }
+
+test "a highlight is squeezed alike in each channel, and isn't clipped" {
+  // The rest of the subject is metered to 0.7, so this is just at 1, and is squeezed to 0.928.
+  white = Rgb { red: 1, green: 1, blue: 1 }
+  var pixels = List.filled(19, Pixel { subject: white * 0.7, cover: 1 })
+  pixels.push(Pixel { subject: white, cover: 1 })
+  expect developed(pixels)[19] == "#f7f7f7"
+}
