@@ -69,6 +69,11 @@ test "a ray that ends just as it enters a beam never picks up negative glare" {
   }
 }
 
+test "nor does this one, which a search found, and where light arrives in that backward step" {
+  beam = beam_of(Lamp { at: [-1.1, -0.4, 1.1], lumens: 1e9, beam: 160 })
+  expect glare(ahead, 0.6357603378145299, beam, Water(2), Subject([ball(0.2)], []), 0.5) == dark
+}
+
 test "a lamp beside the lens glares far more than one out on an arm" {
   subject = Subject([ball(0.2)], [])
   beside = beam_of(Lamp { at: [0.1, 0, 0], lumens: 1000 })
