@@ -81,17 +81,42 @@ at your site, so use the scores to compare arrangements, and not to set an expos
 
 ## What's proved, and what's tested
 
-**Proved:** No arrangement has a higher contrast score than the recommended one, and each one that's
-listed before it has a lower score. Every arrangement is scored, in the order listed, by the same
-procedure in the same scene, which is made from the dive and the picture's width alone. So the other
-arrangements can't change its scores. If none of the subject's own light is in a picture, its Color
-kept is 0.0%, whatever the haze.
+The proofs are about runs that finish. That a valid plan is accepted, and doesn't crash the command,
+is only tested.
 
-**Only tested:** That the scene's specks stay in the same places whatever lamps light them. That the
-table and the sheet show those scores and that recommendation. All of the optics, including that
-lamp light fades on both trips, that a glow fades on one, that more water never leaves more light,
-that glare comes only from inside a beam, and that it's kept apart from the subject's own light. The
-scores' formulas, including that more haze of any color never raises Contrast or Color kept. That
-the sheet never replaces the plan, and is saved whole or not at all.
+**Proved**, each with where its proof stops:
+
+- **The recommendation.** No arrangement has a higher contrast score than the recommended one, and
+  each one that's listed before it has a lower score. The last line that's printed names it, with
+  that score. The table's rows are only tested.
+- **The same specks.** Every arrangement is photographed in one scene, which is made from the dive
+  and the picture's width alone, under just its own lamps. Whatever those are, each of the dive's
+  specks is drawn once, and is lit at its own place. So an arrangement's scores don't depend on its
+  name, or on which others are listed, or in what order. How the specks are scattered, and how one
+  is spread over the pixels around its place, are only tested.
+- **Both trips.** Along each ray that meets the subject, a lamp's light fades over the distance from
+  the lamp to that spot, and again over the distance back to the camera, each band at its own rate
+  in the dive's water. A glow fades only on the way back, and no glare is counted as the subject's
+  light. A speck's light makes both trips too. Finding where a ray hits and what's in shadow, the
+  water's rates, the arithmetic on bands and averaging rays into pixels are only tested. So is
+  glare's own fading on both trips.
+- **Only inside a beam.** A lamp lights no place outside its beam, and a ray that's nowhere inside a
+  beam picks up no glare from it. That the beam has the plan's aim and angle, and how much glare
+  there is inside it, are only tested.
+- **Haze never earns a score.** With the subject's own light unchanged, more haze of any color, in any
+  pixels, never raises Contrast or Color kept. If none of the subject's own light is in a picture,
+  its Color kept is 0.0%. These take light to be never negative, and the first takes it to be at
+  most 1e30 nits. That the optics give such light is only tested, as are the scores' formulas.
+- **One study.** An arrangement's picture is developed from the very exposure that was scored. The
+  table that's printed and the sheet that's saved are made from the same results, and the table is
+  printed only once the sheet has been saved. Developing a picture and drawing the sheet are only
+  tested.
+- **The plan is safe.** The only file that's saved is the sheet, and only after the system has said
+  that it isn't the plan's file. That this sees through links is only tested.
+
+**Only tested**, besides those: That more water never leaves more of a band. Daylight and its veil.
+The strips' pictures, and their figures for the light that's left. That each card on the sheet has its
+own picture, unstretched, with its own scores and lamp map, and that just the recommended one is
+marked. That the sheet is saved whole or not at all. Reading the plan, the refusals and the exit codes.
 
 **Checked at run time:** The plan's ranges, and that each score is from 0 to 100.

@@ -81,7 +81,7 @@ fn run(options: Options) {
 }
 
 fn study_and_sheet(source: [u8], width: Width) -> (Study, Text) {
-  // The sheet is drawn from the study that's returned, with each series of frames in its own strip.
+  // The sheet is drawn from the study that's returned, and the two series of frames aren't swapped.
   claim if succeeds {
     plan.parse(source) returns given
       and Study(given, width) returns study
