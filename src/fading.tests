@@ -1,5 +1,6 @@
+import colors
 import ./helpers { ball, is_close, night_dive }
-import ./plan { Arrangement, Intensity }
+import ./plan { Arrangement, Blob, Glow, Intensity }
 import ./water { Murkiness }
 
 type Meters = F64 where 0.5 <= it <= 20
@@ -118,4 +119,16 @@ test "no water and no speck has any part in the true colors" {
   other_sea = Dive { ..night_dive(), murkiness: 9, depth: 300, seed: 5 }
   expect with_depth(other_sea, 12)[0].picture == true_colors
   expect "{true_colors.pixels[0]}" == "#000000"
+}
+
+test "a small orange spot on a dark subject, painted or glowing, is orange in the true colors" {
+  orange = colors.rgb(255, 128, 32)
+  var dive = Dive { ..night_dive(), blobs: [Blob { ..ball(0.2), color: colors.rgb(0, 0, 0) }] }
+  if each(true, false) {
+    dive.blobs.push(Blob { ..ball(0.04), at: [0, 0, -0.2], color: orange })
+  } else {
+    dive.glows.push(Glow { at: [0, 0], radius: 0.04, color: orange, nits: 300 })
+  }
+
+  expect "{with_depth(dive, 30)[0].picture.pixels[10 * 30 + 15]}" == "#ff8020"
 }
