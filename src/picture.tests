@@ -1,4 +1,7 @@
 import ./exposure { Pixel }
+import ./spectrum { Spectrum }
+
+type Nits = F64 where 0 <= it <= 1e6
 
 fn developed(pixels: List<Pixel>) -> List<Text> {
   Picture.develop(Exposure { width: pixels.size, height: 1, pixels }).pixels.map(it => "{it}")
@@ -37,4 +40,28 @@ test "a highlight is squeezed alike in each channel, and isn't clipped" {
   var pixels = List.filled(19, Pixel { subject: white * 0.7, cover: 1 })
   pixels.push(Pixel { subject: white, cover: 1 })
   expect developed(pixels)[19] == "#f7f7f7"
+}
+
+fn channels(light: Rgb) -> [F64; 3] { [light.red, light.green, light.blue] }
+
+fn rgb(levels: [Nits; 3]) -> Rgb { Rgb { red: levels[0], green: levels[1], blue: levels[2] } }
+
+test "however a spot outshines the rest, it's shown with its own mix of red, green and blue" (
+  own: [Nits; 3],
+  haze: [Nits; 3],
+  rest: [Nits; 3],
+) {
+  var pixels = List.filled(19, Pixel { subject: rgb(rest), cover: 1 })
+  pixels.push(Pixel { subject: rgb(own), haze: rgb(haze), cover: 1 })
+  picture = Picture.develop(Exposure { width: 20, height: 1, pixels })
+  for index, pixel in pixels {
+    seen = channels(pixel.subject + pixel.haze)
+    shown = channels(Spectrum.of(picture.pixels[index]).to_rgb())
+    for channel in 0..3 {
+      expected = if seen.sum() == 0 { 0.0 } else { seen[channel] / seen.sum() * shown.sum() }
+
+      // Rounding to a byte moves a channel by up to 0.0045.
+      expect shown[channel].is_near(expected, 0.01)
+    }
+  }
 }
