@@ -19,6 +19,7 @@ None.
 - Scores are measured on the pictures' pixels, so another `--width` can move them a little, or a lot at the smallest widths.
 - For Color kept, a spot's true color is its blob's, even under a glow. So black counts for nothing, and an all-black subject keeps 0.0% even if it glows.
 - Each picture is exposed for its own subject, with no white balance, so a stronger lamp doesn't simply look brighter.
+- A highlight keeps its color, however bright it is. It doesn't burn out to white, as it would in a real camera.
 - The specks are frozen at one moment. They shine in a beam or in daylight, and cast no shadows.
 - Blobs cast shadows in lamp light, but not in daylight. A glow lights nothing else. Lamps aren't drawn.
 - The camera, the lamps and the subject all count as being at the dive's depth, with no surface or seabed in view.

@@ -18,15 +18,7 @@ pub fn Picture.develop(exposure: Exposure) -> Picture {
   claim result.pixels.size == exposure.pixels.size
 
   white = white_level(exposure)
-  pixels = exposure.pixels.map(pixel => {
-    light = (pixel.subject + pixel.haze) / white
-    Rgb {
-      red: squeeze(light.red),
-      green: squeeze(light.green),
-      blue: squeeze(light.blue),
-    }.to_color()
-  })
-
+  pixels = exposure.pixels.map(pixel => squeeze((pixel.subject + pixel.haze) / white).to_color())
   Picture { width: exposure.width, height: exposure.height, pixels }
 }
 
@@ -41,7 +33,10 @@ fn white_level(exposure: Exposure) -> F64 {
 
 fn peak(light: Rgb) -> F64 { max(light.red, max(light.green, light.blue)) }
 
-fn squeeze(level: F64) -> F64 {
-  if level <= shoulder { return level }
-  shoulder + (1 - shoulder) * ((level - shoulder) / (1 - shoulder)).tanh()
+// The three channels are dimmed together, so that a highlight keeps its color.
+fn squeeze(light: Rgb) -> Rgb {
+  level = peak(light)
+  if level <= shoulder { return light }
+  squeezed = shoulder + (1 - shoulder) * ((level - shoulder) / (1 - shoulder)).tanh()
+  light * (squeezed / level)
 }
