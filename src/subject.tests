@@ -97,3 +97,16 @@ test "a subject with nothing to see, or a patch that misses it, is refused" {
     [Glow { at: [0.8, 0.8], radius: 0.1, color: white, nits: 8 }],
   ) fails Problem { message: "the center of glows[0] isn't on any blob" }
 }
+
+fn from_camera(toward: Vec3) -> Ray {
+  camera = point(0, 0, -1.2)
+  Ray { from: camera, direction: (toward - camera).normalize_or_zero() }
+}
+
+test "a glow on a lure doesn't show again on the body behind it" {
+  lure = Blob { ..ball(0.015), at: [0.12, 0, -0.4] }
+  glow = Glow { at: [0.12, 0], radius: 0.014, color: white, nits: 8 }
+  subject = Subject([ball(0.2), lure], [glow])
+  expect subject.first_hit(from_camera(point(0.12, 0, -0.415)))?.glow == Spectrum.flat(8)
+  expect subject.first_hit(from_camera(point(0.12, 0, -0.16)))?.glow == dark
+}
