@@ -110,3 +110,20 @@ test "a glow on a lure doesn't show again on the body behind it" {
   expect subject.first_hit(from_camera(point(0.12, 0, -0.415)))?.glow == Spectrum.flat(8)
   expect subject.first_hit(from_camera(point(0.12, 0, -0.16)))?.glow == dark
 }
+
+test "from any angle, a glow is seen on just the blob that's in front at that place" (
+  parts: [Part; 3],
+) {
+  // Each blob has a color of its own to tell it by, and the glow is wider than them all.
+  blobs = List.filled_by(3, n => Part { ..parts[n], red: u8(n) }.blob())
+  glow = Glow { at: [blobs[0].at[0], blobs[0].at[1]], radius: 9, color: white, nits: 8 }
+  subject = Subject(blobs, [glow])
+  for across in -10..=10 {
+    for up in -10..=10 {
+      seen = subject.first_hit(from_camera(point(F64(across), F64(up), 0) / 9.7)) else continue
+      front = subject.first_hit(from_front(seen.place.x, seen.place.y)) else continue
+      expect seen.glow
+        == if seen.reflectance == front.reflectance { Spectrum.flat(8) } else { dark }
+    }
+  }
+}
