@@ -21,6 +21,7 @@ None.
 - Each picture is exposed for its own subject, with no white balance, so a stronger lamp doesn't simply look brighter.
 - A highlight keeps its color, however bright it is. It doesn't burn out to white, as it would in a real camera.
 - The specks are frozen at one moment. They shine in a beam or in daylight, and cast no shadows.
+- Where blobs overlap as seen from the front, a glow is painted only on the nearest.
 - Blobs cast shadows in lamp light, but not in daylight. A glow lights nothing else. Lamps aren't drawn.
 - The camera, the lamps and the subject all count as being at the dive's depth, with no surface or seabed in view.
 - The strips of small pictures use standard lighting, and not the plan's: 20000 lux of daylight for depth, and one white lamp at night for distance. Distances over 1000 m are left out.

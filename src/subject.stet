@@ -63,9 +63,20 @@ pub fn Subject.first_hit(self, ray: Ray) -> Hit? {
 
   shape = try nearest
   place = ray.at(distance)
+  glow = @glow_at(place, shape)
+  Hit { distance, place, normal: shape.normal_at(place), reflectance: shape.reflectance, glow }
+}
+
+// Patches are painted from the front, so they don't get to a shape where it's behind another.
+fn Subject.glow_at(self, place: Vec3, shape: Shape) -> Spectrum {
   var glow = dark
   for patch in @patches { glow += patch.light_at(place) }
-  Hit { distance, place, normal: shape.normal_at(place), reflectance: shape.reflectance, glow }
+  if glow == dark { return dark }
+
+  // At the shape's very rim, rounding can make this ray miss it.
+  brush = Ray { from: point(place.x, place.y, -2 * @radius), direction: point(0, 0, 1) }
+  meters = shape.distance_along(brush) else (place.z - brush.from.z)
+  if @blocks(brush, meters - skin) { dark } else { glow }
 }
 
 // Whether the subject is in the way of the first `meters` of a ray.

@@ -121,9 +121,19 @@ test "from any angle, a glow is seen on just the blob that's in front at that pl
   for across in -10..=10 {
     for up in -10..=10 {
       seen = subject.first_hit(from_camera(point(F64(across), F64(up), 0) / 9.7)) else continue
-      front = subject.first_hit(from_front(seen.place.x, seen.place.y)) else continue
-      expect seen.glow
-        == if seen.reflectance == front.reflectance { Spectrum.flat(8) } else { dark }
+      own = blobs.filter(blob => Spectrum.of(blob.color) == seen.reflectance)
+      alone = Subject(own, []).first_hit(from_front(seen.place.x, seen.place.y)) else continue
+      is_in_front = alone.distance - hit_at(subject, seen.place.x, seen.place.y).distance <= skin
+      expect seen.glow == if is_in_front { Spectrum.flat(8) } else { dark }
     }
+  }
+}
+
+test "two blobs that share a surface don't hide each other's glow" {
+  glow = Glow { at: [0, 0], radius: 9, color: white, nits: 8 }
+  subject = Subject([ball(0.5), Blob { ..ball(0.5), tilt: -176 }], [glow])
+  for across in -40..=40 {
+    expect subject.first_hit(from_camera(point(F64(across) / 100, 0.1, 0)))?.glow
+      == Spectrum.flat(8)
   }
 }
