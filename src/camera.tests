@@ -45,3 +45,5 @@ test "every blob has to be a centimeter in front of the camera" {
     message: "blobs[1] has to be at least 1 cm in front of the camera",
   }
 }
+
+expect Camera(Subject([ball(0.1)], []), 0.11, 60) succeeds

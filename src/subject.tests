@@ -137,3 +137,8 @@ test "two blobs that share a surface don't hide each other's glow" {
       == Spectrum.flat(8)
   }
 }
+
+test "a glow may be centered on the very tip of a tail" {
+  tail = Blob { ..ball(0.08), at: [0.24, 0, 0] }
+  expect Subject([tail], [Glow { at: [0.32, 0], radius: 0.05, color: white, nits: 8 }]) succeeds
+}
