@@ -1,9 +1,10 @@
 import math { pi }
-import ./helpers { ball, night_dive }
-import ./plan { Lamp }
+import ./helpers { ball, night_dive, white }
+import ./plan { Blob, Glow, Lamp }
 import ./water { Depth, Murkiness }
 
 type Meters = F64 where 2 <= it <= 12
+type Millimeters = Int where 1 <= it <= 400_000
 
 fn exposed(dive: Dive, lamps: List<Lamp>) -> Exposure {
   scene = Scene(dive, 30)
@@ -82,4 +83,23 @@ test "other specks change the haze, and leave the subject's light alone" {
 
 expect exposed(night_dive(), [Lamp { at: [0, 0, 1.5], lumens: 1 }]) fails Problem {
   message: `lamps[0] of "Trial" is aimed at itself`,
+}
+
+fn in_meters(millimeters: Int) -> F64 { F64(millimeters) / 1000 }
+
+// Whole millimeters add up exactly, as the decimals in a plan do for the person who writes them.
+test "a dive is accepted right up to each limit on its shape, and not a millimeter beyond" (
+  at: Millimeters,
+  radius: Millimeters,
+) {
+  (too_near, off_tip) = (each(0, 1), each(0, 1))
+  blob = Blob { ..ball(in_meters(radius)), at: [in_meters(at), 0, in_meters(-at)] }
+  glow = Glow { at: [in_meters(at + radius + off_tip), 0], radius: 1, color: white, nits: 1 }
+  distance = in_meters(at + radius + 10 - too_near)
+  dive = Dive { ..night_dive(), distance, blobs: [blob], glows: [glow] }
+  if too_near + off_tip == 0 {
+    expect Scene(dive, 12) succeeds
+  } else {
+    expect Scene(dive, 12) fails Problem { .. }
+  }
 }
