@@ -1,5 +1,5 @@
 // The camera, which looks at the subject's center and zooms to fit it.
-import ./plan { Length, Problem }
+import ./plan { Length, Problem, rounding_slack }
 import ./space { Ray, Vec3, point }
 import ./subject { Subject }
 
@@ -25,7 +25,7 @@ pub fn Camera.new(subject: Subject, distance: Length, width: Width) -> Camera {
   var half_view = 0.0
   for index, box in subject.bounds {
     nearest = distance + box.center.z - box.reach.z
-    if nearest < closest_focus {
+    if nearest < closest_focus - rounding_slack {
       fail Problem { message: "blobs[{index}] has to be at least 1 cm in front of the camera" }
     }
 

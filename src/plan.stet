@@ -15,6 +15,10 @@ pub type Intensity = F64 where 0 <= it <= 1e9, "must be 0 to 1e9"
 pub type Paint = Color where it.alpha() == 255, "can't be transparent"
 pub type Name = Text where is_name(it), "must be one line of text, and not blank"
 
+// A plan's decimals are rounded as they're read, so what's worked out from them can miss a limit
+// that they meet exactly. It may do so by this much.
+pub const rounding_slack = 1e-9
+
 pub data Plan { dive: Dive, arrangements: List<Arrangement> }
 
 // Everything that stays the same whichever lamps are used.

@@ -1,5 +1,5 @@
 // The creature: where a ray meets it, and what color and glow it has there.
-import ./plan { Blob, Glow, Problem }
+import ./plan { Blob, Glow, Problem, rounding_slack }
 import ./space { Ray, Vec3, ease, point }
 import ./spectrum { Spectrum, dark }
 
@@ -119,7 +119,7 @@ fn Shape.on_sphere(self, offset: Vec3) -> Vec3 {
 
 // Whether this spot is on the shape, as seen from the front.
 fn Shape.covers(self, x: F64, y: F64) -> Bool {
-  @on_sphere(point(x, y, @center.z) - @center).length_squared() <= 1
+  @on_sphere(point(x, y, @center.z) - @center).length() <= 1 + rounding_slack
 }
 
 // Where the ray first crosses the surface, going in or coming out.
