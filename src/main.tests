@@ -1,5 +1,7 @@
 // These tests run the real main on a simulated machine.
-import server/scenarios { CommandResult, check_all_or_nothing, read_file, run_command, write_file }
+import server/scenarios {
+  CommandResult, check_all_or_nothing, main_host, read_file, run_command, write_file,
+}
 
 const sample = """
   \{
@@ -53,6 +55,15 @@ test "each kind of mistake has its message and exit code" with scenarios {
 
     unsaved = run_command("plan.json gone/sheet.svg --width 12")
     expect unsaved.exit_code == 3 and unsaved.stdout == ""
+  })
+}
+
+test "a sheet in a folder that's closed to the user is lost output" with scenarios {
+  with_tool(() => {
+    write_file("closed/sheet.svg", "an older sheet")
+    main_host().edit_disk(disk => { disk.denied = ["closed", "closed/sheet.svg"] })
+    expect run_command("plan.json closed/sheet.svg --width 12")
+      == refusal(3, `the sheet wasn't saved: "closed/sheet.svg": access is denied`)
   })
 }
 
