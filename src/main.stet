@@ -63,6 +63,10 @@ fn run(options: Options) {
   claim io.save.calls.size <= 1
   claim before io.with_stdout(_) { io.save returned _ }
 
+  // The command is blamed just when the plan couldn't be read, or the sheet would replace it.
+  claim (fails Failure { exit: :bad_command, .. })
+    == (io.read failed _ or io.is_same_file returned true)
+
   source = read_plan(options) catch io.Error(e) {
     fail Failure { exit: :bad_command, message: "{e}" }
   }
