@@ -38,12 +38,24 @@ claim before io.save(path, _) {
 }
 
 fn read_plan(options: Options) -> List<u8> {
-  overwrites_plan = io.is_same_file(options.plan.path(), options.sheet.path())
+  source = io.read(options.plan.path()) catch e {
+    fail Failure { exit: :bad_command, message: "{e}" }
+  }
+
+  // The plan has just been read, so it's the sheet's path that's at fault if this fails.
+  overwrites_plan = io.is_same_file(options.plan.path(), options.sheet.path()) catch e {
+    fail unsaved(e)
+  }
+
   if overwrites_plan {
     fail Failure { exit: :bad_command, message: "the sheet would replace the plan" }
   }
 
-  io.read(options.plan.path())
+  source
+}
+
+fn unsaved(cause: io.Error) -> Failure {
+  Failure { exit: :output_lost, message: "the sheet wasn't saved: {cause}" }
 }
 
 fn run(options: Options) {
@@ -67,17 +79,12 @@ fn run(options: Options) {
   claim (fails Failure { exit: :bad_command, .. })
     == (io.read failed _ or io.is_same_file returned true)
 
-  source = read_plan(options) catch io.Error(e) {
-    fail Failure { exit: :bad_command, message: "{e}" }
-  }
-
+  source = read_plan(options)
   (study, svg) = study_and_sheet(source, options.width) catch problem {
     fail Failure { exit: :bad_plan, message: problem.message }
   }
 
-  io.save(options.sheet.path(), svg) catch e {
-    fail Failure { exit: :output_lost, message: "the sheet wasn't saved: {e}" }
-  }
+  io.save(options.sheet.path(), svg) catch e { fail unsaved(e) }
 
   io.with_stdout(print => print(report.of(study))) catch e {
     fail Failure { exit: :output_lost, message: "the scores weren't printed: {e}" }
