@@ -61,3 +61,14 @@ if [ -w /dev/full ]; then
   [ "$code" = 3 ]
   grep -q "the scores weren't printed" complaint
 fi
+
+# So are scores that go into a pipe whose reader has gone.
+python3 - <<'CHECK'
+import os, subprocess
+
+reader, writer = os.pipe()
+os.close(reader)
+command = [os.environ["PROGRAM"], "plan.json", "sheet.svg", "--width", "12"]
+run = subprocess.run(command, stdout=writer, stderr=subprocess.PIPE)
+assert run.returncode == 3 and b"the scores weren't printed" in run.stderr, run
+CHECK
