@@ -73,7 +73,7 @@ fn run(options: Options) {
 
   // The sheet is saved just once, and no scores are printed unless it has been.
   claim io.save.calls.size <= 1
-  claim before io.with_stdout(_) { io.save returned _ }
+  claim before io.write_stdout(_) { io.save returned _ }
 
   // The command is blamed just when the plan couldn't be read, or the sheet would replace it.
   claim (fails Failure { exit: :bad_command, .. })
@@ -86,7 +86,7 @@ fn run(options: Options) {
 
   io.save(options.sheet.path(), svg) catch e { fail unsaved(e) }
 
-  io.with_stdout(print => print(report.of(study))) catch e {
+  io.write_stdout(report.of(study)) catch e {
     fail Failure { exit: :output_lost, message: "the scores weren't printed: {e}" }
   }
 }
