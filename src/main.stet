@@ -74,6 +74,7 @@ fn run(options: Options) {
   // The sheet is saved just once, and no scores are printed unless it has been.
   claim io.save.calls.size <= 1
   claim before io.write_stdout(_) { io.save returned _ }
+  claim never uses Stdout except [io.write_stdout]
 
   // The command is blamed just when the plan couldn't be read, or the sheet would replace it.
   claim (fails Failure { exit: :bad_command, .. })
