@@ -5,7 +5,7 @@ import ./exposure { Exposure, Pixel }
 import ./haze
 import ./lighting { Beam, light_from }
 import ./plan { Arrangement, Dive, Problem }
-import ./space { Ray }
+import ./space { Ray, point }
 import ./specks { Speck, drifting_in }
 import ./spectrum { Rgb, Spectrum, dark }
 import ./subject { Subject }
@@ -39,9 +39,14 @@ pub fn Scene.new(dive: Dive, width: Width) -> Scene {
   }
 }
 
-// Light fades in the dive's own water, where the dive's own specks drift.
+// The water, the specks and the subject are the dive's own, at its depth and its distance.
 pub spec fn Scene.is_of(self, dive: Dive) -> Bool {
-  identical(@water, Water(dive.murkiness)) and identical(@specks, drifting_in(dive))
+  identical(@water, Water(dive.murkiness))
+    and identical(@specks, drifting_in(dive))
+    and Subject(dive.blobs, dive.glows) returns subject
+    and identical(@subject, subject)
+    and identical(@daylight, @water.daylight_left_at(dive.depth) * dive.daylight)
+    and identical(@camera.place, point(0, 0, -dive.distance))
 }
 
 // The same view with the sea taken away.
