@@ -100,8 +100,9 @@ is only tested.
   light. A speck's light makes both trips too. Finding where a ray hits and what's in shadow, the
   water's rates, the arithmetic on bands and averaging rays into pixels are only tested. So is
   glare's own fading on both trips.
-- **Only inside a beam.** A lamp lights no place outside its beam, and a ray that's nowhere inside a
-  beam picks up no glare from it. That the beam has the plan's aim and angle, and how much glare
+- **Only inside a beam.** A lamp lights no place outside its beam. A ray picks up no glare from a beam
+  that its whole line misses, however far that's followed either way. That glare is gathered only
+  between the camera and the subject, that the beam has the plan's aim and angle, and how much glare
   there is inside it, are only tested.
 - **Haze never earns a score.** With the subject's own light unchanged, more haze of any color, in any
   pixels, never raises Contrast or Color kept. If none of the subject's own light is in a picture,
@@ -115,6 +116,7 @@ is only tested.
   that it isn't the plan's file. That this sees through links is only tested.
 
 **Only tested**, besides those: That more water never leaves more of a band. Daylight and its veil.
+That a highlight keeps its color, and that a glow is on just the blob that's in front.
 The strips' pictures, and their figures for the light that's left. That each card on the sheet has its
 own picture, unstretched, with its own scores and lamp map, and that just the recommended one is
 marked. That the sheet is saved whole or not at all. Reading the plan, the refusals and the exit codes.

@@ -29,7 +29,7 @@ pub fn glare(
   subject: Subject,
   offset: F64,
 ) -> Spectrum {
-  // A ray that's nowhere inside the beam picks up nothing, however bright the lamp is.
+  // A ray whose whole line misses the beam picks up nothing, however bright the lamp is.
   claim if water.scattering.is_finite() and every along: F64 { beam.misses(ray.at(along)) } {
     result == dark
   }
