@@ -1,7 +1,21 @@
 # Notes
 
 ## Open questions about the spec
-None.
+- **May `--width` change the recommendation?** It can, since scores are measured on the pictures'
+  pixels. In the sample plan with the spot at 1500 lumens, the spot beats "Two arms, aimed in" by
+  74.5 to 71.5 at width 12, and loses by 69.9 to 71.2 at 480. Scoring at one fixed size would stop
+  that, but would slow drafts down and move the figures that the owner gave for width 60.
+- **Should the camera zoom more tightly on a deep subject that's close?** It fits each blob's box.
+  So an eel 1 m long and 8 cm thick, head on with its nose 5 cm away, fills a sixth of the frame's
+  height, and at 1 cm and width 12 it's refused as too small. Fitting outlines would mend that, but
+  Contrast uses the whole frame's haze, so the owner's figures would move too.
+- **Should a glow's color count as a true color?** Only the blobs' does, so a black fish with
+  glowing spots keeps 0.0% under any lamps, even when its glows show with no haze at all.
+- **Should a lamp above the surface be refused?** A lamp 3 m over the camera, at a depth of 0.5 m,
+  is accepted, and its light fades and glares as if all of its way were under water.
+- **Should names that look alike on the sheet be allowed?** "Two strobes on long arms, aimed in" and
+  "… aimed out" are cut short to the same caption. Names that differ only by a doubled space or an
+  invisible character are accepted too. Captions could wrap, or such plans could be refused.
 
 ## Rules that must always hold
 1. Every arrangement is judged against exactly the same drifting specks. Its score doesn't depend on
