@@ -1,16 +1,6 @@
 # Notes
 
 ## Open questions about the spec
-- **May `--width` change the recommendation?** It can, since scores are measured on the pictures'
-  pixels. In the sample plan with the spot at 1500 lumens, the spot beats "Two arms, aimed in" by
-  74.5 to 71.5 at width 12, and loses by 69.9 to 71.2 at 480. Scoring at one fixed size would stop
-  that, but would slow drafts down and move the figures that the owner gave for width 60.
-- **Should the camera zoom more tightly on a deep subject that's close?** It fits each blob's box.
-  So an eel 1 m long and 8 cm thick, head on with its nose 5 cm away, fills a sixth of the frame's
-  height, and at 1 cm and width 12 it's refused as too small. Fitting outlines would mend that, but
-  Contrast uses the whole frame's haze, so the owner's figures would move too.
-- **Should a glow's color count as a true color?** Only the blobs' does, so a black fish with
-  glowing spots keeps 0.0% under any lamps, even when its glows show with no haze at all.
 - **Should a lamp above the surface be refused?** A lamp 3 m over the camera, at a depth of 0.5 m,
   is accepted, and its light fades and glares as if all of its way were under water.
 - **Should names that look alike on the sheet be allowed?** "Two strobes on long arms, aimed in" and
@@ -30,8 +20,9 @@
 
 ## Other rules that a user would notice
 - A score is rounded to one decimal place before it's compared, so scores that print alike are a tie.
-- Scores are measured on the pictures' pixels, so another `--width` can move them a little, or a lot at the smallest widths.
-- For Color kept, a spot's true color is its blob's, even under a glow. So black counts for nothing, and an all-black subject keeps 0.0% even if it glows.
+- The camera zooms to fit each blob's box, and not its outline. So a deep subject that's close looks small, and can be refused as too small at the smallest widths.
+- For Color kept, a spot's true color is each glow's color times its strength there, plus the blob's color times what those strengths leave of 1, mixed as light. Strengths that come to more than 1 are scaled to add up to 1, for the true color alone.
+- A glow's strength is the share of its nits that it gives at a spot: 1 in the middle, 0 at the rim, and 0 on a blob that it isn't painted on. Its nits don't enter the true color, but a glow with 0 nits or a black color counts as left out.
 - Each picture is exposed for its own subject, with no white balance, so a stronger lamp doesn't simply look brighter.
 - A highlight keeps its color, however bright it is. It doesn't burn out to white, as it would in a real camera.
 - The specks are frozen at one moment. They shine in a beam or in daylight, and cast no shadows.

@@ -21,6 +21,9 @@ That takes a few seconds, and prints:
     Recommended: Two long arms, aimed out (contrast 80.6)
 
 Open the sheet in a browser. `--width 240` makes a quicker draft, and `--width 960` sharper pictures.
+Scores are measured on the pictures' pixels, so the width can move them, and with them the
+recommendation. Decide at the default width of 480, or more.
+
 The exit code is 1 for a mistake in the plan, 2 for a wrong command line or a plan that can't be
 read, and 3 if the output couldn't be written.
 
