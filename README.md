@@ -11,12 +11,12 @@ depth and with distance.
 That takes a few seconds, and prints:
 
     Arrangement               Contrast  Color kept   Haze
-    Daylight only                 45.4       34.0%  14.5%
-    Beside the lens               59.7       68.6%  29.1%
-    Two arms, aimed in            71.2       75.1%  15.1%
+    Daylight only                 45.4       35.2%  14.5%
+    Beside the lens               59.7       68.7%  29.1%
+    Two arms, aimed in            71.2       75.3%  15.1%
     Two long arms, aimed out      80.6       80.7%   5.5%
-    Spot from above               73.0       65.0%   3.1%
-    Backlight and fill            49.5       61.1%  29.6%
+    Spot from above               73.0       64.7%   3.1%
+    Backlight and fill            49.5       61.6%  29.6%
 
     Recommended: Two long arms, aimed out (contrast 80.6)
 
@@ -77,6 +77,8 @@ as in CSS. The camera looks at the subject's center, and zooms to fit it.
   noise. Each share is capped at that channel's share of the true color, and the three are added.
   That's averaged over the subject, with lighter colors counting for more. So haze only ever dilutes
   color: a white spot that has lost all its red keeps 66.7%, or 50.0% if half the light is glare.
+  The true color is the blob's, or a glow's where one shines, fading back to the blob's at its rim.
+  So a black fish is scored on its glows, and you can see which lamps wash them out.
 - **Haze** is the share of the light in the subject's part of the picture that isn't the subject's.
 
 Light is followed in six bands, and scatters once. The water's figures are typical and not measured
@@ -119,7 +121,8 @@ is only tested.
   that it isn't the plan's file. That this sees through links is only tested.
 
 **Only tested**, besides those: That more water never leaves more of a band. Daylight and its veil.
-That a highlight keeps its color, and that a glow is on just the blob that's in front.
+That a highlight keeps its color, and that a glow is on just the blob that's in front. How glows and
+their blob mix into a true color.
 The strips' pictures, and their figures for the light that's left. That each card on the sheet has its
 own picture, unstretched, with its own scores and lamp map, and that just the recommended one is
 marked. That the sheet is saved whole or not at all. Reading the plan, the refusals and the exit codes.

@@ -31,9 +31,9 @@ test "it prints each score, and recommends the first of the best" with scenarios
   expected = """
     Arrangement  Contrast  Color kept   Haze
     Lens             47.8       50.1%  46.7%
-    Arm              76.7       69.8%  14.7%
-    Twin             76.7       69.8%  14.7%
-    No lamps         50.8       22.9%  31.7%
+    Arm              76.7       69.9%  14.7%
+    Twin             76.7       69.9%  14.7%
+    No lamps         50.8       25.0%  31.7%
 
     Recommended: Arm (contrast 76.7)
 
@@ -209,8 +209,8 @@ test "a glow counts as the subject's own color, and glare dilutes it" with scena
 
   expected = """
     Arrangement  Contrast  Color kept   Haze
-    Glow alone       74.7       71.0%   0.0%
-    Misses           25.7       25.9%  67.5%
+    Glow alone       74.7       77.3%   0.0%
+    Misses           25.7       29.1%  67.5%
 
     Recommended: Glow alone (contrast 74.7)
 
@@ -272,6 +272,99 @@ test "a gel can win on contrast while it loses color" with scenarios {
     Red gel          90.3       48.3%   4.4%
 
     Recommended: Red gel (contrast 90.3)
+
+    """
+
+  expect_scores(plan_json, expected)
+}
+
+test "a black lanternfish keeps its glows' color, until a lamp washes it out" with scenarios {
+  plan_json = """
+    \{
+      "dive": \{
+        "depth": 300, "murkiness": 1, "distance": 1, "daylight": 0,
+        "blobs": [\{ "at": [0, 0, 0], "radii": [0.15, 0.06, 0.04], "color": "#000000" }],
+        "glows": [
+          \{ "at": [-0.06, 0], "radius": 0.03, "color": "#00ffff", "nits": 50 },
+          \{ "at": [0.06, 0], "radius": 0.03, "color": "#00ffff", "nits": 50 }
+        ]
+      },
+      "arrangements": [
+        \{ "name": "No lamps", "lamps": [] },
+        \{ "name": "Arm", "lamps": [\{ "at": [-0.6, 0.2, 0], "lumens": 2000, "beam": 50 }] }
+      ]
+    }
+    """
+
+  expected = """
+    Arrangement  Contrast  Color kept   Haze
+    No lamps         24.3       99.5%   0.0%
+    Arm              13.7       83.2%  49.3%
+
+    Recommended: No lamps (contrast 24.3)
+
+    """
+
+  expect_scores(plan_json, expected)
+}
+
+test "overlapping glows share the true color, and an unlit one has no part in it" with scenarios {
+  plan_json = """
+    \{
+      "dive": \{
+        "depth": 40, "murkiness": 2, "distance": 1, "daylight": 0,
+        "blobs": [\{ "at": [0, 0, 0], "radii": [0.15, 0.08, 0.05], "color": "#e03020" }],
+        "glows": [
+          \{ "at": [-0.06, 0], "radius": 0.06, "color": "#00ff40", "nits": 20 },
+          \{ "at": [-0.02, 0], "radius": 0.06, "color": "#2040ff", "nits": 60 },
+          \{ "at": [0.09, 0], "radius": 0.04, "color": "#ffffff", "nits": 0 }
+        ]
+      },
+      "arrangements": [
+        \{ "name": "No lamps", "lamps": [] },
+        \{ "name": "Dim", "lamps": [\{ "at": [-0.6, 0.2, 0], "lumens": 120, "beam": 50 }] },
+        \{ "name": "Bright", "lamps": [\{ "at": [-0.6, 0.2, 0], "lumens": 8000, "beam": 50 }] }
+      ]
+    }
+    """
+
+  expected = """
+    Arrangement  Contrast  Color kept   Haze
+    No lamps         45.6       33.0%   0.0%
+    Dim              84.5       81.5%   5.4%
+    Bright           82.3       61.9%  10.1%
+
+    Recommended: Dim (contrast 84.5)
+
+    """
+
+  expect_scores(plan_json, expected)
+}
+
+test "a glow on a lure is no part of the true color of the body behind it" with scenarios {
+  plan_json = """
+    \{
+      "dive": \{
+        "depth": 500, "murkiness": 0, "distance": 0.5, "daylight": 0,
+        "blobs": [
+          \{ "at": [0, 0, 0], "radii": [0.15, 0.1, 0.04], "color": "#604020" },
+          \{ "at": [0.07, 0.03, -0.15], "radii": [0.025, 0.025, 0.025], "color": "#202020" }
+        ],
+        "glows": [\{ "at": [0.07, 0.03], "radius": 0.024, "color": "#4080ff", "nits": 200 }]
+      },
+      "arrangements": [
+        \{ "name": "No lamps", "lamps": [] },
+        \{ "name": "Arm", "lamps": [\{ "at": [-0.6, 0.2, 0], "lumens": 1000, "beam": 50 }] }
+      ]
+    }
+    """
+
+  expected = """
+    Arrangement  Contrast  Color kept  Haze
+    No lamps          8.8       27.1%  0.0%
+    Arm              94.1       91.3%  1.5%
+
+    Recommended: Arm (contrast 94.1)
 
     """
 

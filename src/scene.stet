@@ -139,7 +139,7 @@ fn Scene.trace(self, ray: Ray, beams: [Beam], offset: F64) -> Pixel {
   Pixel {
     subject: light_from(surface, beams, @daylight, @water, @subject).to_rgb(),
     haze: scattered.to_rgb(),
-    paint: surface.reflectance.to_rgb(),
+    paint: surface.true_color.to_rgb(),
     cover: 1,
   }
 }

@@ -21,9 +21,19 @@ pub data Bounds { center: Vec3, reach: Vec3 }
 
 // The axes are each divided by their radius, so they take the ellipsoid to a sphere of radius 1.
 data Shape { center: Vec3, axes: [Vec3; 3], reflectance: Spectrum }
-data Patch { x: F64, y: F64, radius: F64, light: Spectrum }
+data Patch { x: F64, y: F64, radius: F64, color: Spectrum, nits: F64 }
 
-pub data Hit { distance: F64, place: Vec3, normal: Vec3, reflectance: Spectrum, glow: Spectrum }
+// What the patches add up to at one spot. Each one's light and color count by its strength there.
+data Glowing { light: Spectrum = dark, color: Spectrum = dark, strength: F64 = 0 }
+
+pub data Hit {
+  distance: F64,
+  place: Vec3,
+  normal: Vec3,
+  reflectance: Spectrum,
+  glow: Spectrum,
+  true_color: Spectrum,  // what Color kept is measured against
+}
 
 pub fn Subject.new(blobs: [Blob], glows: [Glow]) -> Subject {
   if blobs.is_empty() {
@@ -43,7 +53,9 @@ pub fn Subject.new(blobs: [Blob], glows: [Glow]) -> Subject {
     radius = max(radius, (box.center.abs() + box.reach).length())
   }
 
-  Subject { shapes, patches: glows.map(glow => Patch(glow)), radius, bounds }
+  // A glow that gives no light mustn't take the place of its blob's color.
+  patches = glows.map(glow => Patch(glow)).filter(patch => patch.nits > 0 and patch.color != dark)
+  Subject { shapes, patches, radius, bounds }
 }
 
 pub fn Subject.first_hit(self, ray: Ray) -> Hit? {
@@ -63,20 +75,38 @@ pub fn Subject.first_hit(self, ray: Ray) -> Hit? {
 
   shape = try nearest
   place = ray.at(distance)
-  glow = @glow_at(place, shape)
-  Hit { distance, place, normal: shape.normal_at(place), reflectance: shape.reflectance, glow }
+  glowing = @glowing_at(place, shape)
+  Hit {
+    distance,
+    place,
+    normal: shape.normal_at(place),
+    reflectance: shape.reflectance,
+    glow: glowing.light,
+    true_color: glowing.color_over(shape.reflectance),
+  }
 }
 
 // Patches are painted from the front, so they don't get to a shape where it's behind another.
-fn Subject.glow_at(self, place: Vec3, shape: Shape) -> Spectrum {
-  var glow = dark
-  for patch in @patches { glow += patch.light_at(place) }
-  if glow == dark { return dark }
+fn Subject.glowing_at(self, place: Vec3, shape: Shape) -> Glowing {
+  var glowing = Glowing {}
+  for patch in @patches {
+    strength = patch.strength_at(place)
+    glowing.light += patch.color * patch.nits * strength
+    glowing.color += patch.color * strength
+    glowing.strength += strength
+  }
+
+  if glowing.strength == 0 { return glowing }
 
   // At the shape's very rim, rounding can make this ray miss it.
   brush = Ray { from: point(place.x, place.y, -2 * @radius), direction: point(0, 0, 1) }
   meters = shape.distance_along(brush) else (place.z - brush.from.z)
-  if @blocks(brush, meters - skin) { dark } else { glow }
+  if @blocks(brush, meters - skin) { Glowing {} } else { glowing }
+}
+
+// The blob's color fills what the strengths leave of 1. If they come to more, they're scaled to 1.
+fn Glowing.color_over(self, blob: Spectrum) -> Spectrum {
+  if @strength > 1 { @color / @strength } else { @color + blob * (1 - @strength) }
 }
 
 // Whether the subject is in the way of the first `meters` of a ray.
@@ -141,10 +171,11 @@ fn Shape.normal_at(self, place: Vec3) -> Vec3 {
 }
 
 fn Patch.new(glow: Glow) -> Patch {
-  light = Spectrum.of(glow.color) * glow.nits
-  Patch { x: glow.at[0], y: glow.at[1], radius: glow.radius, light }
+  color = Spectrum.of(glow.color)
+  Patch { x: glow.at[0], y: glow.at[1], radius: glow.radius, color, nits: glow.nits }
 }
 
-fn Patch.light_at(self, place: Vec3) -> Spectrum {
-  @light * ease((1 - (place.x - @x).hypot(place.y - @y) / @radius) / glow_edge)
+// The share of its nits that the patch gives: 1 in its middle, dying away to 0 at its rim.
+fn Patch.strength_at(self, place: Vec3) -> F64 {
+  ease((1 - (place.x - @x).hypot(place.y - @y) / @radius) / glow_edge)
 }

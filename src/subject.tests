@@ -1,6 +1,6 @@
 import colors
-import ./helpers { ball, white }
-import ./plan { Length, Offset, Tilt }
+import ./helpers { ball, bands, white }
+import ./plan { Intensity, Length, Offset, Tilt }
 
 // A blob that's small enough, and near enough to the others, for a ray to meet several.
 type Near = F64 where -0.5 <= it <= 0.5
@@ -125,6 +125,7 @@ test "from any angle, a glow is seen on just the blob that's in front at that pl
       alone = Subject(own, []).first_hit(from_front(seen.place.x, seen.place.y)) else continue
       is_in_front = alone.distance - hit_at(subject, seen.place.x, seen.place.y).distance <= skin
       expect seen.glow == if is_in_front { Spectrum.flat(8) } else { dark }
+      expect seen.true_color == if is_in_front { Spectrum.flat(1) } else { seen.reflectance }
     }
   }
 }
@@ -141,4 +142,65 @@ test "two blobs that share a surface don't hide each other's glow" {
 test "a glow may be centered on the very tip of a tail" {
   tail = Blob { ..ball(0.08), at: [0.24, 0, 0] }
   expect Subject([tail], [Glow { at: [0.32, 0], radius: 0.05, color: white, nits: 8 }]) succeeds
+}
+
+test "a glow's color takes the place of its blob's, and they mix as light" {
+  blob = Blob { ..ball(1), color: colors.rgb(255, 0, 0) }
+  nits = each(1e-300, 8.0, 1e9)
+  green = Glow { at: [0, 0], radius: 0.5, color: colors.rgb(0, 255, 0), nits }
+  subject = Subject([blob], [green])
+  expect hit_at(subject, 0, 0).true_color == Spectrum.of(green.color)
+  expect hit_at(subject, 0.375, 0).true_color.to_rgb().to_color() == colors.rgb(188, 188, 0)
+  expect hit_at(subject, 0.5, 0).true_color == Spectrum.of(blob.color)
+
+  // Two at full strength count for half each, however much brighter one is.
+  both = Subject([blob], [green, Glow { ..green, color: colors.rgb(0, 0, 255), nits: 3 }])
+  expect hit_at(both, 0, 0).true_color.to_rgb().to_color() == colors.rgb(0, 188, 188)
+}
+
+test "a glow that gives no light counts as if it were left out" {
+  blob = Blob { ..ball(1), color: colors.rgb(255, 0, 0) }
+  lit = Glow { at: [0, 0], radius: 0.5, color: colors.rgb(0, 255, 0), nits: 8 }
+  unlit = each(Glow { ..lit, color: white, nits: 0 }, Glow { ..lit, color: colors.rgb(0, 0, 0) })
+  x = each(0.0, 0.375)
+  expect hit_at(Subject([blob], [unlit]), x, 0) == hit_at(Subject([blob], []), x, 0)
+  expect hit_at(Subject([blob], [unlit, lit]), x, 0) == hit_at(Subject([blob], [lit]), x, 0)
+}
+
+data Spot { at: [Near; 2], radius: Small, color: [u8; 3], nits: Intensity }
+
+fn Spot.glow(self) -> Glow {
+  color = colors.rgb(@color[0], @color[1], @color[2])
+  Glow { at: [@at[0], @at[1]], radius: @radius, color, nits: @nits }
+}
+
+// Each glow's strength is read off the light that it gives alone, as a white glow of 1 nit.
+test "the true color is the glows' and the blob's by strength, and the light is unchanged" (
+  spots: List<Spot>,
+  paint: [u8; 3],
+  through: [Near; 2],
+) {
+  blob = Blob { ..ball(1), color: colors.rgb(paint[0], paint[1], paint[2]) }
+  glows = spots.map(spot => spot.glow())
+  shining = glows.filter(glow => glow.nits != 0 and glow.color != colors.rgb(0, 0, 0))
+  strengths = shining.map(glow => {
+    alone = Subject([blob], [Glow { ..glow, color: white, nits: 1 }])
+    hit_at(alone, through[0], through[1]).glow.red
+  })
+
+  var total = 0.0, left = 1.0, color = dark, light = dark
+  for strength in strengths { total += strength }
+  for index, glow in shining {
+    share = strengths[index] / max(total, 1)
+    color += Spectrum.of(glow.color) * share
+    left -= share
+    light += Spectrum.of(glow.color) * glow.nits * strengths[index]
+  }
+
+  hit = hit_at(Subject([blob], glows), through[0], through[1])
+  expect hit.glow == light and hit.reflectance == Spectrum.of(blob.color)
+  for band, wanted in bands(color + hit.reflectance * left) {
+    actual = bands(hit.true_color)[band]
+    expect actual >= 0 and actual.is_near(wanted, 1e-12)
+  }
 }
