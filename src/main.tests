@@ -370,3 +370,56 @@ test "a glow on a lure is no part of the true color of the body behind it" with 
 
   expect_scores(plan_json, expected)
 }
+
+test "a lamp right at the surface is scored" with scenarios {
+  plan_json = """
+    \{
+      "dive": \{
+        "depth": 0.5, "murkiness": 2, "distance": 2, "daylight": 500,
+        "blobs": [\{ "at": [0, 0, 0], "radii": [0.15, 0.08, 0.05], "color": "#ff8000" }]
+      },
+      "arrangements": [
+        \{ "name": "At the surface", "lamps": [
+          \{ "at": [-0.6, 0.5, 0], "lumens": 3000, "beam": 50 }
+        ] },
+        \{ "name": "Below", "lamps": [\{ "at": [-0.6, -1, 0], "lumens": 3000, "beam": 50 }] }
+      ]
+    }
+    """
+
+  expected = """
+    Arrangement     Contrast  Color kept   Haze
+    At the surface      69.4       69.9%  21.9%
+    Below               70.2       71.3%  20.9%
+
+    Recommended: Below (contrast 70.2)
+
+    """
+
+  expect_scores(plan_json, expected)
+}
+
+test "a lamp above the surface is refused, and nothing is saved or printed" with scenarios {
+  plan_json = """
+    \{
+      "dive": \{
+        "depth": 0.5, "murkiness": 2, "distance": 2, "daylight": 500,
+        "blobs": [\{ "at": [0, 0, 0], "radii": [0.15, 0.08, 0.05], "color": "#ff8000" }]
+      },
+      "arrangements": [
+        \{ "name": "Low", "lamps": [\{ "at": [-0.6, 0.2, 0], "lumens": 3000, "beam": 50 }] },
+        \{ "name": "High", "lamps": [
+          \{ "at": [-0.6, 0.2, 0], "lumens": 3000, "beam": 50 },
+          \{ "at": [-0.6, {each("0.501", "3")}, 0], "lumens": {each(3000, 0)}, "beam": 50 }
+        ] }
+      ]
+    }
+    """
+
+  with_tool(() => {
+    write_file("plan.json", plan_json)
+    expect run_command("plan.json sheet.svg --width 60")
+      == refusal(1, `lamps[1] of "High" is above the surface`)
+    expect read_file("sheet.svg") is none
+  })
+}
