@@ -23,6 +23,13 @@ pub fn Study.new(plan: Plan, width: Width) -> Study {
     }
   }
 
+  // No lamp that's scored is higher above the camera than the dive is deep.
+  claim if succeeds {
+    every shot in result.shots {
+      every lamp in shot.arrangement.lamps { lamp.at[1] <= plan.dive.depth }
+    }
+  }
+
   if plan.arrangements.is_empty() { fail Problem { message: "there are no arrangements to try" } }
   scene = Scene(plan.dive, width)
   shots = plan.arrangements.map(arrangement => shoot(scene, arrangement))

@@ -130,3 +130,25 @@ test "a plan with nothing to compare, or nothing to see, is refused" {
     message: "the blobs are too small, for how far apart they are, to be seen",
   }
 }
+
+type Millimeters = Int where 0 <= it < 1_000_000
+
+test "any lamp is accepted right up to the surface, and refused a millimeter above it" (
+  depth: Millimeters,
+  lumens: Intensity,
+  which: [Bool; 2],
+) {
+  (over, arrangement, lamp) = (each(-1, 0, 1), Int(which[0]), Int(which[1]))
+
+  // Only a lamp's own place counts, so its aim and the top of the ball may be in the air.
+  low = Lamp { at: [0.5, -1000, 0], aim: [0, 1000, 0], lumens }
+  var arrangements = List.filled_by(2, n => Arrangement { name: "Trial {n}", lamps: [low, low] })
+  arrangements[arrangement].lamps[lamp].at[1] = F64(depth + over) / 1000
+  dive = Dive { ..night_dive(), murkiness: 0, depth: F64(depth) / 1000 }
+  if over <= 0 {
+    expect study_of(arrangements, dive) succeeds
+  } else {
+    message = "lamps[{lamp}] of \"Trial {arrangement}\" is above the surface"
+    expect study_of(arrangements, dive) fails Problem { message }
+  }
+}
