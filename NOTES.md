@@ -1,8 +1,6 @@
 # Notes
 
 ## Open questions about the spec
-- **Should a lamp above the surface be refused?** A lamp 3 m over the camera, at a depth of 0.5 m,
-  is accepted, and its light fades and glares as if all of its way were under water.
 - **Should names that look alike on the sheet be allowed?** "Two strobes on long arms, aimed in" and
   "… aimed out" are cut short to the same caption. Names that differ only by a doubled space or an
   invisible character are accepted too. Captions could wrap, or such plans could be refused.
@@ -17,6 +15,7 @@
    own light unchanged, more haze of any color never raises Contrast or Color kept.
 6. The sheet shows the scores and the recommendation that were printed, and never replaces my plan.
 7. A subject that sends no light of its own to the camera keeps 0.0% of its color.
+8. No arrangement with a lamp above the surface is ever scored.
 
 ## Other rules that a user would notice
 - A score is rounded to one decimal place before it's compared, so scores that print alike are a tie.
@@ -28,7 +27,7 @@
 - The specks are frozen at one moment. They shine in a beam or in daylight, and cast no shadows.
 - Where blobs overlap as seen from the front, a glow is painted only on the nearest.
 - Blobs cast shadows in lamp light, but not in daylight. A glow lights nothing else. Lamps aren't drawn.
-- The camera, the lamps and the subject all count as being at the dive's depth, with no surface or seabed in view.
+- For their light, the camera, the lamps and the subject all count as being at the dive's depth, with no surface or seabed in view. Aims, blobs and the strips' standard lamp may be above the surface.
 - The strips of small pictures use standard lighting, and not the plan's: 20000 lux of daylight for depth, and one white lamp at night for distance. Distances over 1000 m are left out.
 - A plan is refused, and nothing is saved, if it has an unknown field, no blobs, no arrangements, a blob that isn't at least 1 cm in front of the camera, a glow whose center is on no blob, a lamp that's aimed at its own place, or a subject too sparse to show in any pixel.
 - Arrangements' names have to differ by more than case. A long name is cut short under its picture.

@@ -67,6 +67,9 @@ as in CSS. The camera looks at the subject's center, and zooms to fit it.
 | | `beam` | degrees from edge to edge: 1 to 180, and 90 if left out |
 | | `filter` | optional: the color of a gel over the lamp |
 
+A plan is refused if a lamp is higher above the camera than the dive is deep, even a lamp of 0 lumens.
+A lamp may be right at the surface.
+
 ## The scores
 
 - **Contrast**, from 0 to 100, is `own light / (own light + the frame's mean haze + sensor noise)`,
@@ -113,6 +116,8 @@ is only tested.
   pixels, never raises Contrast or Color kept. If none of the subject's own light is in a picture,
   its Color kept is 0.0%. These take light to be never negative, and the first takes it to be at
   most 1e30 nits. That the optics give such light is only tested, as are the scores' formulas.
+- **Lamps stay under water.** No arrangement is scored that has a lamp higher above the camera than
+  the dive is deep. That a lamp right at the surface is accepted is only tested.
 - **One study.** An arrangement's picture is developed from the very exposure that was scored. The
   table that's printed and the sheet that's saved are made from the same results, and the table is
   printed only once the sheet has been saved. Developing a picture and drawing the sheet are only

@@ -18,9 +18,11 @@ pub type Study { pub readonly shots: List<Shot>, pub readonly recommended: Int }
 pub fn Study.new(plan: Plan, width: Width) -> Study {
   // Each arrangement is shot in its place, just as it would be alone in the dive's own scene.
   claim if succeeds {
-    result.shots.size == plan.arrangements.size and every index, arrangement in plan.arrangements {
-      is_taken_in(result.shots[index], Scene(plan.dive, width), arrangement)
-    }
+    Scene(plan.dive, width) returns scene
+      and result.shots.size == plan.arrangements.size
+      and every index, arrangement in plan.arrangements {
+        is_taken_in(result.shots[index], scene, arrangement)
+      }
   }
 
   // No lamp that's scored is higher above the camera than the dive is deep.
@@ -32,6 +34,12 @@ pub fn Study.new(plan: Plan, width: Width) -> Study {
 
   if plan.arrangements.is_empty() { fail Problem { message: "there are no arrangements to try" } }
   scene = Scene(plan.dive, width)
+  for arrangement in plan.arrangements {
+    if arrangement.lamps.find_where(lamp => lamp.at[1] > plan.dive.depth) is some(index) {
+      fail Problem { message: "lamps[{index}] of \"{arrangement.name}\" is above the surface" }
+    }
+  }
+
   shots = plan.arrangements.map(arrangement => shoot(scene, arrangement))
   Study { recommended: first_best(shots.map(shot => shot.scores.contrast)), shots }
 }
@@ -45,14 +53,29 @@ pub proof fn only_its_lamps_count(plan: Plan, at: Size, other: Plan, other_at: S
   claim if Study(plan, width) returns first and Study(other, width) returns second {
     first.shots[at].scores == second.shots[other_at].scores
   }
+
+  if Study(plan, width) returns first and Study(other, width) returns second {
+    if Scene(plan.dive, width) returns scene {
+      prove is_taken_in(first.shots[at], scene, plan.arrangements[at])
+      prove is_taken_in(second.shots[other_at], scene, other.arrangements[other_at])
+      prove scene.beams_of(plan.arrangements[at]) returns _
+      prove scene.beams_of(other.arrangements[other_at]) returns _
+      if scene.beams_of(plan.arrangements[at]) returns beams
+          and scene.beams_of(other.arrangements[other_at]) returns other_beams {
+        prove identical(beams, other_beams)
+        prove first.shots[at].scores == second.shots[other_at].scores
+      }
+    }
+  }
 }
 
 pub fn Study.best(self) -> read Shot { @shots[@recommended] }
 
 // The shot's scores and its picture are both of one exposure: that of the scene, as it is, under
-// just the arrangement's lamps.
+// just the arrangement's lamps. `returns _` also says that setting up those lamps doesn't panic.
 spec fn is_taken_in(shot: Shot, scene: Scene, arrangement: Arrangement) -> Bool {
   identical(shot.arrangement, arrangement)
+    and scene.beams_of(arrangement) returns _
     and scene.beams_of(arrangement) returns beams
     and Scores.of(scene.expose(beams)) == shot.scores
     and Picture.develop(scene.expose(beams)) == shot.picture
