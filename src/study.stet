@@ -58,13 +58,6 @@ pub proof fn only_its_lamps_count(plan: Plan, at: Size, other: Plan, other_at: S
     if Scene(plan.dive, width) returns scene {
       prove is_taken_in(first.shots[at], scene, plan.arrangements[at])
       prove is_taken_in(second.shots[other_at], scene, other.arrangements[other_at])
-      prove scene.beams_of(plan.arrangements[at]) returns _
-      prove scene.beams_of(other.arrangements[other_at]) returns _
-      if scene.beams_of(plan.arrangements[at]) returns beams
-          and scene.beams_of(other.arrangements[other_at]) returns other_beams {
-        prove identical(beams, other_beams)
-        prove first.shots[at].scores == second.shots[other_at].scores
-      }
     }
   }
 }
