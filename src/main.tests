@@ -423,3 +423,13 @@ test "a lamp above the surface is refused, and nothing is saved or printed" with
     expect read_file("sheet.svg") is none
   })
 }
+
+test "two names that look the same are refused" with scenarios {
+  twin = each("Two  arms", "two\u{a0}ar\u{200b}ms")
+  with_tool(() => {
+    write_file("plan.json", sample.replace("Arm", "Two arms").replace("Twin", twin))
+    expect run_command("plan.json sheet.svg --width 60")
+      == refusal(1, "two arrangements are named \"{twin}\"")
+    expect read_file("sheet.svg") is none
+  })
+}
