@@ -2,8 +2,7 @@
 
 ## Open questions about the spec
 - **Should names that look alike on the sheet be allowed?** "Two strobes on long arms, aimed in" and
-  "… aimed out" are cut short to the same caption. Names that differ only by a doubled space or an
-  invisible character are accepted too. Captions could wrap, or such plans could be refused.
+  "… aimed out" are cut short to the same caption. Captions could wrap, or such plans could be refused.
 
 ## Rules that must always hold
 1. Every arrangement is judged against exactly the same drifting specks. Its score doesn't depend on
@@ -30,6 +29,7 @@
 - For their light, the camera, the lamps and the subject all count as being at the dive's depth, with no surface or seabed in view. Aims, blobs and the strips' standard lamp may be above the surface.
 - The strips of small pictures use standard lighting, and not the plan's: 20000 lux of daylight for depth, and one white lamp at night for distance. Distances over 1000 m are left out.
 - A plan is refused, and nothing is saved, if it has an unknown field, no blobs, no arrangements, a blob that isn't at least 1 cm in front of the camera, a glow whose center is on no blob, a lamp that's aimed at its own place, or a subject too sparse to show in any pixel.
-- Arrangements' names have to differ by more than case. A long name is cut short under its picture.
+- When names are compared, spaces at either end and how an accent was typed don't count. The invisible characters are those that Unicode calls default ignorable.
+- A long name is cut short under its picture.
 - An arrangement may have no lamps, and may be the one that's recommended.
 - An existing sheet is replaced. Scores are printed only once the sheet has been saved.

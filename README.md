@@ -70,6 +70,10 @@ as in CSS. The camera looks at the subject's center, and zooms to fit it.
 A plan is refused if a lamp is higher above the camera than the dive is deep, even a lamp of 0 lumens.
 A lamp may be right at the surface.
 
+Two names are refused if they differ only in case, in invisible characters such as a zero-width space
+or a soft hyphen, or in the kind or number of spaces in a run. Look-alike letters from different
+alphabets, such as a Latin and a Cyrillic "a", still count as different. Names are printed as written.
+
 ## The scores
 
 - **Contrast**, from 0 to 100, is `own light / (own light + the frame's mean haze + sensor noise)`,

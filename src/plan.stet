@@ -62,13 +62,20 @@ fn is_name(text: Str) -> Bool {
   not text.is_blank() and not text.char_list().any(char => char.is_unsafe_to_print())
 }
 
+// What a reader sees of a name. Invisible characters go first, since they can split a run of
+// spaces.
+fn name_key(name: Str) -> Text {
+  visible = unicode.split_where(name, char => unicode.is_default_ignorable(char)).join("")
+  unicode.name_key(unicode.words(visible).join(" "))
+}
+
 pub fn parse(source: [u8]) -> Plan {
   plan = json.decode_strict<Plan>(source) catch e { fail Problem { message: "{e}" } }
 
   // The recommendation is given by name, so two that share one couldn't be told apart.
   var names = Set<Text>()
   for arrangement in plan.arrangements {
-    if not names.add(unicode.name_key(arrangement.name)) {
+    if not names.add(name_key(arrangement.name)) {
       fail Problem { message: "two arrangements are named \"{arrangement.name}\"" }
     }
   }
