@@ -433,3 +433,35 @@ test "two names that look the same are refused" with scenarios {
     expect read_file("sheet.svg") is none
   })
 }
+
+test "names that differ only at the end of a long line are printed whole" with scenarios {
+  plan_json = """
+    \{
+      "dive": \{
+        "depth": 10, "murkiness": 2, "distance": 1, "daylight": 0,
+        "blobs": [\{ "at": [0, 0, 0], "radii": [0.15, 0.08, 0.05], "color": "#ff8000" }]
+      },
+      "arrangements": [
+        \{ "name": "Two strobes on long arms, aimed in", "lamps": [
+          \{ "at": [-0.7, 0.25, 0], "aim": [0, 0.1, 0], "lumens": 6000, "beam": 70 },
+          \{ "at": [0.7, 0.25, 0], "aim": [0, 0.1, 0], "lumens": 6000, "beam": 70 }
+        ] },
+        \{ "name": "Two strobes on long arms, aimed out", "lamps": [
+          \{ "at": [-0.7, 0.25, 0], "aim": [-0.3, 0.1, 0], "lumens": 6000, "beam": 70 },
+          \{ "at": [0.7, 0.25, 0], "aim": [0.3, 0.1, 0], "lumens": 6000, "beam": 70 }
+        ] }
+      ]
+    }
+    """
+
+  expected = """
+    Arrangement                          Contrast  Color kept  Haze
+    Two strobes on long arms, aimed in       90.1       86.7%  6.8%
+    Two strobes on long arms, aimed out      93.1       89.1%  3.5%
+
+    Recommended: Two strobes on long arms, aimed out (contrast 93.1)
+
+    """
+
+  expect_scores(plan_json, expected)
+}

@@ -157,9 +157,28 @@ test "a frame with next to no light left says so" {
   expect card_for(Spectrum.flat(0)).all("rect")[1..].all(bar => bar.number("height") == 1)
 }
 
-test "a long name is cut short under its picture, but not in the recommendation" {
-  name = "0123456789".repeat(4)
-  svg = of(dive, Study(Plan { dive, arrangements: [Arrangement { name, lamps: [] }] }, 12), [], [])
-  expect cards_of(svg)[0].texts()[0] == "{name[..31]}…"
-  expect svg.contains(">Recommended: {name} (")
+fn sheet_for(names: [Text]) -> Text {
+  arrangements = names.map(name => Arrangement { name, lamps: [] })
+  of(dive, Study(Plan { dive, arrangements }, 12), [], [])
+}
+
+// The lines of the card's name, which come before its scores.
+fn Card.name_lines(self) -> List<Mark> {
+  texts = @all("text")
+  scores = texts.find_last_where(mark => mark.text.starts_with("Contrast "))
+  texts[..scores else panic("a card has scores")]
+}
+
+test "a long name is whole under its picture, and in the recommendation" {
+  names: List<Text> = [
+    "Two strobes on long arms, aimed in",
+    "Two strobes on long arms, aimed out",
+    "W".repeat(32),
+  ]
+  svg = sheet_for(names)
+  for index, shown in cards_of(svg) {
+    expect shown.name_lines().map(mark => mark.text).join("") == names[index]
+  }
+
+  expect svg.contains(">Recommended: {names[0]} (")
 }
