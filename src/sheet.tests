@@ -159,7 +159,7 @@ test "a frame with next to no light left says so" {
 
 fn sheet_for(names: [Text]) -> Text {
   arrangements = names.map(name => Arrangement { name, lamps: [] })
-  of(dive, Study(Plan { dive, arrangements }, 12), [], [])
+  of(dive, Study(Plan { dive: night_dive(), arrangements }, 12), [], [])
 }
 
 // The lines of the card's name, which come before its scores.
@@ -181,4 +181,75 @@ test "a long name is whole under its picture, and in the recommendation" {
   }
 
   expect svg.contains(">Recommended: {names[0]} (")
+}
+
+// Characters as a person sees them, each with its width in ems in Helvetica or a usual fallback.
+table Glyph    | text: Str                    | ems: F64 {
+  space        | " "                          | 0.278
+  em_space     | "\u{2003}"                   | 1
+  narrow       | "i"                          | 0.222
+  plain        | "n"                          | 0.556
+  wide         | "W"                          | 0.944
+  accented     | "e\u{301}"                   | 0.556
+  cyrillic     | "Ж"                          | 0.923
+  chinese      | "魚"                         | 1
+  emoji        | "\u{1f469}\u{200d}\u{1f52c}" | 1.25
+  longest_dash | "\u{2e3b}"                   | 3
+}
+
+type Repeats = Int where 1 <= it <= 40
+
+fn Mark.size(self) -> F64 { @number("font-size") else panic("a text has a size") }
+
+// Where a line of those characters ends. SVG draws a run of plain spaces as one, or none at an end.
+fn Mark.right(self) -> F64 {
+  var ems = 0.0
+  for shown in unicode.graphemes(@text.words().list().join(" ")) {
+    ems += Glyph.all.first_where(glyph => glyph.text == shown)?.ems else panic("a glyph was split")
+  }
+
+  @x + ems * @size()
+}
+
+// The lines stand one under another between these heights, with their accents and their tails.
+fn expect_stacked(lines: [Mark], top: F64, bottom: F64) {
+  var above = top
+  for line in lines {
+    expect line.y - 0.92 * line.size() >= above
+    above = line.y + 0.22 * line.size()
+  }
+
+  expect above <= bottom
+}
+
+test "any name is whole, inside its card, and clear of everything else" (
+  runs: [List<(Glyph, Repeats)>; 4],
+) {
+  names = runs.map(it => "n" + it.map(((glyph, count)) => glyph.text.repeat(count)).join(""))
+  svg = sheet_for(names)
+  (marks, cards) = (marks_of(svg), cards_of(svg))
+  for index, shown in cards {
+    lines = shown.name_lines()
+    expect lines.map(line => line.text).join("") == names[index]
+
+    [map] = shown.all("svg") else panic("a card has one map")
+    expect lines.all(line => line.right() <= map.x)
+    expect map.y + F64(lamp_map.height) <= shown.y + shown.height
+
+    // The two lines of scores follow the name.
+    expect_stacked(
+      shown.all("text")[..lines.size + 2],
+      shown.y + F64(shot_height),
+      shown.y + shown.height,
+    )
+  }
+
+  heading = marks.filter(mark => mark.is_a("text") and mark.y < cards[0].y)
+  expect heading[2..].map(line => line.text).join("") == "Recommended: {names[0]} (contrast 0.0)"
+  expect_stacked(heading, 0, cards[0].y)
+
+  // The fourth card is in a row of its own, and the first strip's title comes after that.
+  expect cards.size == 4 and cards[..3].all(it => it.y + it.height < cards[3].y)
+  title = marks.first_where(mark => mark.text.starts_with("With depth")) else panic("it's there")
+  expect_stacked([title], cards[3].y + cards[3].height, marks[0].number("height") else 0)
 }
