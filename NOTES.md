@@ -1,8 +1,8 @@
 # Notes
 
 ## Open questions about the spec
-- **Should names that look alike on the sheet be allowed?** "Two strobes on long arms, aimed in" and
-  "… aimed out" are cut short to the same caption. Captions could wrap, or such plans could be refused.
+- **Should a name that's nothing but invisible characters be refused as blank?** A lone zero-width
+  space is, but a lone soft hyphen is accepted as it always was, and its caption looks empty.
 
 ## Rules that must always hold
 1. Every arrangement is judged against exactly the same drifting specks. Its score doesn't depend on
@@ -15,6 +15,7 @@
 6. The sheet shows the scores and the recommendation that were printed, and never replaces my plan.
 7. A subject that sends no light of its own to the camera keeps 0.0% of its color.
 8. No arrangement with a lamp above the surface is ever scored.
+9. Each picture shows its arrangement's whole name.
 
 ## Other rules that a user would notice
 - A score is rounded to one decimal place before it's compared, so scores that print alike are a tie.
@@ -30,6 +31,7 @@
 - The strips of small pictures use standard lighting, and not the plan's: 20000 lux of daylight for depth, and one white lamp at night for distance. Distances over 1000 m are left out.
 - A plan is refused, and nothing is saved, if it has an unknown field, no blobs, no arrangements, a blob that isn't at least 1 cm in front of the camera, a glow whose center is on no blob, a lamp that's aimed at its own place, or a subject too sparse to show in any pixel.
 - When names are compared, spaces at either end and how an accent was typed don't count. The invisible characters are those that Unicode calls default ignorable.
-- A long name is cut short under its picture.
+- A name takes as many lines as it needs, inside its card and clear of the scores and the map. So does the recommendation, inside the sheet. Lines break at spaces of any kind, and inside a word only if it may be too wide for a line. The cards in a row all grow to fit its longest name.
+- The viewer picks the font, so letters' widths are estimated on the wide side, and a line may break earlier than it had to. A viewer draws a run of plain spaces as one. A great pile of accents on one letter can reach out of its line.
 - An arrangement may have no lamps, and may be the one that's recommended.
 - An existing sheet is replaced. Scores are printed only once the sheet has been saved.

@@ -126,6 +126,9 @@ is only tested.
   table that's printed and the sheet that's saved are made from the same results, and the table is
   printed only once the sheet has been saved. Developing a picture and drawing the sheet are only
   tested.
+- **Whole names.** Breaking a name into lines loses, adds and moves nothing. That each line is drawn,
+  and stays clear of the scores, the map and the sheet's edge, is only tested, in part by measuring it
+  in Chromium with two fonts.
 - **The plan is safe.** The only file that's saved is the sheet, and only after the system has said
   that it isn't the plan's file. That this sees through links is only tested.
 
@@ -134,6 +137,7 @@ That a highlight keeps its color, and that a glow is on just the blob that's in 
 their blob mix into a true color.
 The strips' pictures, and their figures for the light that's left. That each card on the sheet has its
 own picture, unstretched, with its own scores and lamp map, and that just the recommended one is
-marked. That the sheet is saved whole or not at all. Reading the plan, the refusals and the exit codes.
+marked. That the sheet is saved whole or not at all. Reading the plan, which names count as the same,
+the refusals and the exit codes.
 
 **Checked at run time:** The plan's ranges, and that each score is from 0 to 100.

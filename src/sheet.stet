@@ -1,9 +1,9 @@
 // The contact sheet, as an SVG file. Each part is drawn from its own top left corner.
 import codec
 import markup
-import unicode
 import ./fading { Frame }
 import ./lamp_map { LampMap }
+import ./lines
 import ./picture { Picture }
 import ./plan { Dive }
 import ./png
@@ -23,6 +23,13 @@ const frame_height = 154
 const strip_height = 272
 const sheet_width = 2 * margin + columns * shot_width + (columns - 1) * gap
 
+// The caption and the heading have room for one line of a name, and grow for each further one.
+const name_size = 18
+const name_spacing = 23
+const name_width = shot_width - lamp_map.width - 20  // with some room on either side
+const recommendation_size = 20
+const recommendation_spacing = 26
+
 const ink = "#e9f1f5"
 const faint_ink = "#93a7b3"
 const gold = "#ffcf5a"
@@ -31,21 +38,31 @@ const card = "#15232d"
 const footnote = "Each picture is exposed for its own subject, with no white balance. The maps show the lamps from above. The bars compare what's left of each band of the spectrum, from violet to red."
 
 pub fn of(dive: Dive, study: Study, by_depth: [Frame], by_distance: [Frame]) -> Text {
-  row_height = shot_height + caption_height + gap
   map = LampMap(dive.distance, study.shots.map(shot => shot.arrangement))
-  var parts: List<Html> = [moved(margin, margin, heading(dive, study))]
-  for index, shot in study.shots {
-    x = margin + index % columns * (shot_width + gap)
-    y = margin + heading_height + index / columns * row_height
-    parts.push(moved(x, y, shot_card(shot, map, index == study.recommended)))
+  recommendation =
+    lines.wrap(report.recommendation(study), recommendation_size, sheet_width - 2 * margin)
+  var parts: List<Html> = [moved(margin, margin, heading(dive, recommendation))]
+  var top = margin + heading_height + (recommendation.size - 1) * recommendation_spacing
+  for first in 0..study.shots.size by columns {
+    row = study.shots[first..].first_items(columns)
+    names = row.map(shot => lines.wrap(shot.arrangement.name, name_size, name_width))
+
+    // The cards in a row are all as tall as its longest name needs, so that their scores line up.
+    most_lines = names.map(name => name.size).max() else panic("a row has a shot")
+    card_height = shot_height + caption_height + (most_lines - 1) * name_spacing
+    for column, shot in row {
+      drawn = shot_card(shot, names[column], card_height, map, first + column == study.recommended)
+      parts.push(moved(margin + column * (shot_width + gap), top, drawn))
+    }
+
+    top += card_height + gap
   }
 
-  strips_top = margin + heading_height + study.shots.size.ceil_div(columns) * row_height
-  parts.push(moved(margin, strips_top, strip("With depth, by daylight alone", by_depth)))
+  parts.push(moved(margin, top, strip("With depth, by daylight alone", by_depth)))
   distance_strip = strip("With distance, at night under one white lamp", by_distance)
-  parts.push(moved(margin, strips_top + strip_height, distance_strip))
+  parts.push(moved(margin, top + strip_height, distance_strip))
 
-  height = strips_top + 2 * strip_height + 2 * margin
+  height = top + 2 * strip_height + 2 * margin
   parts.push(label(margin, height - margin, 14, faint_ink, footnote))
   sheet: Html = """
     <svg xmlns="http://www.w3.org/2000/svg" width="{sheet_width}" height="{height}" viewBox="0 0 {sheet_width} {height}" font-family="Helvetica, Arial, sans-serif">
@@ -57,27 +74,26 @@ pub fn of(dive: Dive, study: Study, by_depth: [Frame], by_distance: [Frame]) -> 
   sheet.xml()
 }
 
-fn heading(dive: Dive, study: Study) -> Html {
+fn heading(dive: Dive, recommendation: [Text]) -> Html {
   water =
     "{dive.depth} m deep · {dive.distance} m from the camera · murkiness {dive.murkiness} of 10"
   Html.join([
     label(0, 26, 30, ink, "Color at Depth"),
     label(0, 56, 16, faint_ink, "{water} · {dive.daylight} lux of daylight at the surface"),
-    label(0, 90, 20, gold, report.recommendation(study)),
+    labels(0, 90, recommendation_size, recommendation_spacing, gold, recommendation),
   ])
 }
 
-fn shot_card(shot: Shot, map: LampMap, is_recommended: Bool) -> Html {
-  height = shot_height + caption_height
+fn shot_card(shot: Shot, name: [Text], height: Int, map: LampMap, is_recommended: Bool) -> Html {
   scores = shot.scores
   color = if is_recommended { gold } else { ink }
   var parts: List<Html> = [
     "<rect width='{shot_width}' height='{height}' fill='{card}'/>",
     image(shot.picture, shot_width, shot_height),
-    label(14, shot_height + 28, 18, color, unicode.truncate(shot.arrangement.name, 32)),
-    label(14, shot_height + 57, 22, color, "Contrast {scores.contrast}"),
-    label(14, shot_height + 82, 15, faint_ink, "Color kept {scores.color}% · Haze {scores.haze}%"),
-    moved(shot_width - lamp_map.width, shot_height, map.draw(shot.arrangement.lamps)),
+    labels(14, shot_height + 28, name_size, name_spacing, color, name),
+    label(14, height - 39, 22, color, "Contrast {scores.contrast}"),
+    label(14, height - 14, 15, faint_ink, "Color kept {scores.color}% · Haze {scores.haze}%"),
+    moved(shot_width - lamp_map.width, height - lamp_map.height, map.draw(shot.arrangement.lamps)),
   ]
 
   if is_recommended {
@@ -141,6 +157,11 @@ fn image(picture: Picture, width: Int, height: Int) -> Html {
 
 fn label(x: Int, y: Int, size: Int, color: Str, text: Str) -> Html {
   "<text x='{x}' y='{y}' font-size='{size}' fill='{color}'>{text}</text>\n"
+}
+
+// Lines of text, one under another. The first stands on `y`.
+fn labels(x: Int, y: Int, size: Int, spacing: Int, color: Str, texts: [Text]) -> Html {
+  Html.join(List.filled_by(texts.size, n => label(x, y + n * spacing, size, color, texts[n])))
 }
 
 fn moved(x: Int, y: Int, part: Html) -> Html { "<g transform='translate({x} {y})'>\n{part}</g>\n" }

@@ -1,4 +1,5 @@
 // These tests read the sheet back as a viewer would, by where each thing ends up on the page.
+import unicode
 import ./helpers { night_dive }
 import ./plan { Arrangement, Lamp, Plan }
 

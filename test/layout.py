@@ -21,7 +21,8 @@ names = [
 ]
 
 # A run of each character shows up any whose width is taken to be too small.
-alphabets = [*range(0x21, 0x7F), *range(0xA1, 0x180), *range(0x391, 0x3CF), *range(0x400, 0x460)]
+ranges = [(0x21, 0x7E), (0xA1, 0x17F), (0x391, 0x3CE), (0x400, 0x45F), (0x5D0, 0x5EA), (0x621, 0x64A)]
+alphabets = [code for first, last in ranges for code in range(first, last + 1)]
 widest = [0x1C4, 0x1671, 0x2014, 0x2031, 0x27F6, 0x2E3B, 0xFDFD, 0x1242B, 0x1F41F, 0x1F634]
 names += [f"{code} " + chr(code) * 60 for code in alphabets + widest]
 
