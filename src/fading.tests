@@ -132,3 +132,8 @@ test "a small orange spot on a dark subject, painted or glowing, is orange in th
 
   expect "{with_depth(dive, 30)[0].picture.pixels[10 * 30 + 15]}" == "#ff8020"
 }
+
+test "a depth with many decimals is given to the millimeter, so that its title fits its card" {
+  frames = with_depth(Dive { ..night_dive(), depth: 18.288000000000004 }, 12)
+  expect frames[3].title == "18.288 m deep (this dive)"
+}

@@ -28,7 +28,7 @@ names += [f"{code} " + chr(code) * 60 for code in alphabets + widest]
 
 plan = {
     "dive": {
-        "depth": 18, "murkiness": 0, "distance": 1,
+        "depth": 10000 / 0.91, "murkiness": 0, "distance": 900 / 0.91,
         "blobs": [{"at": [0, 0, 0], "radii": [0.1, 0.1, 0.1], "color": "tomato"}],
     },
     "arrangements": [{"name": name, "lamps": []} for name in names],
