@@ -28,7 +28,7 @@
 - Where blobs overlap as seen from the front, a glow is painted only on the nearest.
 - Blobs cast shadows in lamp light, but not in daylight. A glow lights nothing else. Lamps aren't drawn.
 - For their light, the camera, the lamps and the subject all count as being at the dive's depth, with no surface or seabed in view. Aims, blobs and the strips' standard lamp may be above the surface.
-- The strips of small pictures use standard lighting, and not the plan's: 20000 lux of daylight for depth, and one white lamp at night for distance. Distances over 1000 m are left out.
+- The strips of small pictures use standard lighting, and not the plan's: 20000 lux of daylight for depth, and one white lamp at night for distance. Distances over 1000 m are left out, and titles give lengths to the millimeter, or from 10000 m to the centimeter.
 - A plan is refused, and nothing is saved, if it has an unknown field, no blobs, no arrangements, a blob that isn't at least 1 cm in front of the camera, a glow whose center is on no blob, a lamp that's aimed at its own place, or a subject too sparse to show in any pixel.
 - When names are compared, spaces at either end and how an accent was typed don't count. The invisible characters are those that Unicode calls default ignorable.
 - A name takes as many lines as it needs, inside its card and clear of the scores and the map. So does the recommendation, inside the sheet. Lines break at spaces of any kind, and inside a word only if it may be too wide for a line. The cards in a row all grow to fit its longest name.

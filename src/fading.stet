@@ -32,8 +32,11 @@ pub fn with_depth(dive: Dive, width: Width) -> List<Frame> {
   water = Water(dive.murkiness)
   for depth in depths_to_show(dive.depth) {
     by_day.depth = depth
+
+    // A title has room for seven digits.
+    shown = depth.round_to(if depth < 10_000 { 3 } else { 2 })
     frames.push(Frame {
-      title: "{depth} m deep{if depth == dive.depth { " (this dive)" } else { "" }}",
+      title: "{shown} m deep{if depth == dive.depth { " (this dive)" } else { "" }}",
       picture: Picture.develop(Scene(by_day, width).expose([])),
       left: water.daylight_left_at(depth) * water.left_after(dive.distance),
     })
