@@ -30,8 +30,9 @@ fn first_line_end(text: Str, room: Int) -> Int {
       if char.is_space() { return at }
       if after_space > 0 { return after_space }
 
-      // A letter keeps its accents, unless they fill a whole line.
-      start = unicode.grapheme_start(text, at)
+      // A letter keeps its accents, unless they fill a whole line. The rest of the text is left
+      // out, or a long run of accents would be scanned again for each line.
+      start = unicode.grapheme_start(text[..at + char.utf8_size()], at)
       return if start > 0 { start } else { at }
     }
 

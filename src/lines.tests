@@ -29,3 +29,7 @@ test "words that each fit on a line are never broken" (words: List<Text>, spare:
   lines = lines_of(text, (widest else 0) + 175 + Int(spare))
   expect lines.flat_map(line => unicode.words(line)) == unicode.words(text)
 }
+
+test "a huge run of accents is wrapped in good time" {
+  expect lines_of("\u{301}".repeat(1_000_000), 1100).size == 100_000
+}
