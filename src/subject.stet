@@ -91,6 +91,8 @@ fn Subject.glowing_at(self, place: Vec3, shape: Shape) -> Glowing {
   var glowing = Glowing {}
   for patch in @patches {
     strength = patch.strength_at(place)
+    if strength == 0 { continue }
+
     glowing.light += patch.color * patch.nits * strength
     glowing.color += patch.color * strength
     glowing.strength += strength
@@ -177,5 +179,9 @@ fn Patch.new(glow: Glow) -> Patch {
 
 // The share of its nits that the patch gives: 1 in its middle, dying away to 0 at its rim.
 fn Patch.strength_at(self, place: Vec3) -> F64 {
-  ease((1 - (place.x - @x).hypot(place.y - @y) / @radius) / glow_edge)
+  // Most places are far from any one patch, which is quick to find out.
+  (across, up) = (place.x - @x, place.y - @y)
+  if max(across.abs(), up.abs()) >= @radius { return 0 }
+
+  ease((1 - across.hypot(up) / @radius) / glow_edge)
 }
