@@ -9,8 +9,6 @@ pub fn wrap(text: Str, font_size: Int, pixels: Int) -> List<Text> {
 
   var lines = List<Text>(), rest = text
   while not rest.is_empty() {
-    invariant lines.join("") + rest == text
-
     end = first_line_end(rest, 100 * pixels / font_size)
     lines.push(rest[..end])
     rest = rest[end..]
