@@ -59,7 +59,9 @@ pub Plan is Json
 pub data Problem { message: Text }
 
 fn is_name(text: Str) -> Bool {
-  not text.is_blank() and not text.char_list().any(char => char.is_unsafe_to_print())
+  chars = text.char_list()
+  is_blank = chars.all(char => char.is_space() or unicode.is_default_ignorable(char))
+  not is_blank and not chars.any(char => char.is_unsafe_to_print())
 }
 
 // What a reader sees of a name. Invisible characters go first, since they can split a run of

@@ -64,6 +64,13 @@ const invisibles: List<Text> = [
   "\u{e0041}",
 ]
 
+test "a name of nothing but invisible characters and spaces is blank" {
+  (hidden, space) = (each(invisibles), each(spellings[0] + [""]))
+  expect problem_with("None", hidden + space + hidden)
+    == `"arrangements[1].name": must be one line of text, and not blank`
+  expect problem_with("None", hidden + space + "." + hidden) == "nothing"
+}
+
 type Row = Int where 0 <= it < 5
 
 // The picks go round and round, choosing each row's spelling and what's hidden after it.
