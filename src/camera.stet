@@ -38,6 +38,11 @@ pub fn Camera.new(subject: Subject, distance: Length, width: Width) -> Camera {
 
 pub fn Camera.height(self) -> Int { @width * 2 / 3 }
 
+// Half the width and half the height of the rectangle that it sees this far ahead.
+pub fn Camera.half_frame_at(self, ahead: F64) -> (F64, F64) {
+  (@half_view * ahead, @half_view * ahead / aspect)
+}
+
 // `across` runs from 0 at the frame's left to 1 at its right, and `down` from its top to its foot.
 pub fn Camera.ray(self, across: F64, down: F64) -> Ray {
   toward = point((2 * across - 1) * @half_view, (1 - 2 * down) * @half_view / aspect, 1)

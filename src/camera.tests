@@ -34,6 +34,14 @@ test "the subject fills most of the frame's height, with up at the top" {
   expect subject.first_hit(camera.ray(0.7, 0.5)) is some(hit) and hit.place.x > 0
 }
 
+test "the rays at the frame's corners pass through its rectangle's, at any width" (width: Width) {
+  subject = Subject([ball(0.2)], [])
+  ray = Camera(subject, 1.5, width).ray(each(0.0, 1.0), each(0.0, 1.0))
+  corner = ray.direction * each(0.01, 1.0, 500.0)
+  (side, top) = Camera(subject, 1.5, 60).half_frame_at(corner.z)
+  expect corner.x.abs().is_near(side, 1e-12) and corner.y.abs().is_near(top, 1e-12)
+}
+
 expect Camera(Subject([ball(1)], []), 1, 60) fails Problem {
   message: "blobs[0] has to be at least 1 cm in front of the camera",
 }

@@ -465,3 +465,49 @@ test "names that differ only at the end of a long line are printed whole" with s
 
   expect_scores(plan_json, expected)
 }
+
+// A red fish by day, with these arrangements.
+fn red_fish_plan(arrangements: Str) -> Text {
+  """
+    \{
+      "dive": \{
+        "depth": 18, "murkiness": 4, "distance": 1.2, "daylight": 5000,
+        "blobs": [\{ "at": [0, 0, 0], "radii": [0.2, 0.1, 0.06], "color": "#f0402a" }]
+      },
+      "arrangements": [{arrangements}]
+    }
+    """
+}
+
+fn expect_refused(plan_json: Str, message: Str) {
+  with_tool(() => {
+    write_file("plan.json", plan_json)
+    expect run_command("plan.json sheet.svg --width 60") == refusal(1, message)
+    expect read_file("sheet.svg") is none
+  })
+}
+
+test "a movable lamp that starts beyond its reach is refused" with scenarios {
+  arrangement = """
+    \{ "name": "Short arm", "lamps": [\{ "at": [-0.3, 0.41, 0], "lumens": 3000, "reach": 0.5 }] }
+    """
+
+  message = `lamps[0] of "Short arm" is farther from the camera than its reach`
+  expect_refused(red_fish_plan(arrangement), message)
+}
+
+test "a movable lamp that starts in the picture is refused" with scenarios {
+  arrangement = """
+    \{ "name": "In the way", "lamps": [\{ "at": [0.15, 0, 0.5], "lumens": 3000, "reach": 0.8 }] }
+    """
+
+  message = `lamps[0] of "In the way" has to be at least 5 cm out of the picture`
+  expect_refused(red_fish_plan(arrangement), message)
+}
+
+test "a name of soft hyphens and a space is refused as blank" with scenarios {
+  expect_refused(
+    red_fish_plan(`{ "name": "\u00ad \u00ad", "lamps": [] }`),
+    `"arrangements[0].name": must be one line of text, and not blank`,
+  )
+}

@@ -51,9 +51,13 @@ pub data Lamp {
   lumens: Intensity,
   beam: BeamAngle = 90,  // from edge to edge
   filter: Paint = colors.rgb(255, 255, 255),
+  reach: Length? = none,  // how far from the camera it may be moved
 }
 
 pub Plan is Json
+pub Lamp is Json { null_is_none = false }
+
+pub fn Lamp.is_movable(self) -> Bool { @reach is not none }
 
 // Why a plan can't be used, in words for its author.
 pub data Problem { message: Text }

@@ -37,6 +37,17 @@ test "a mistake is refused, with where it is" {
   expect problem_with(`"beam"`, `"baem"`).contains("baem")
 }
 
+test "a reach is a length like any other, and makes its lamp movable" {
+  expect not parse(sample).arrangements[0].lamps[0].is_movable()
+
+  lamp = parse(sample.replace(`"beam"`, `"reach"`)).arrangements[0].lamps[0]
+  expect lamp.reach == 60 and lamp.is_movable()
+  expect problem_with(`"beam": 60`, `"reach": ` + each("0", "-1", "1000.1", `"NaN"`))
+    == `"arrangements[0].lamps[0].reach": must be 0.001 to 1000 meters`
+  expect problem_with(`"beam": 60`, `"reach": null`)
+    == problem_with(`"beam": 60`, `"beam": null`).replace("beam", "reach")
+}
+
 test "a name has to tell its arrangement from the others" {
   expect problem_with("None", "left ") == `two arrangements are named "left "`
   expect problem_with("None", each(" ", `a\nb`))

@@ -1,6 +1,7 @@
 // Trying each of a plan's arrangements in one scene, and recommending one.
 import ./camera { Width }
 import ./picture { Picture }
+import ./places { Limits }
 import ./plan { Arrangement, Plan, Problem }
 import ./scene { Scene }
 import ./scores { Scores, first_best }
@@ -34,10 +35,13 @@ pub fn Study.new(plan: Plan, width: Width) -> Study {
 
   if plan.arrangements.is_empty() { fail Problem { message: "there are no arrangements to try" } }
   scene = Scene(plan.dive, width)
+  limits = Limits { camera: scene.camera, depth: plan.dive.depth }
   for arrangement in plan.arrangements {
     if arrangement.lamps.find_where(lamp => lamp.at[1] > plan.dive.depth) is some(index) {
       fail Problem { message: "lamps[{index}] of \"{arrangement.name}\" is above the surface" }
     }
+
+    limits.check(arrangement)
   }
 
   shots = plan.arrangements.map(arrangement => shoot(scene, arrangement))

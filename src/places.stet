@@ -1,0 +1,71 @@
+// Where a movable lamp is allowed to be.
+import ./camera { Camera }
+import ./plan { Arrangement, Lamp, Offset, Problem, rounding_slack }
+import ./space { Vec3, point }
+import ./water { Depth }
+
+// In meters, from the camera and from each other lamp.
+const clearance = 0.1
+
+// In meters, from the edge of what the camera sees.
+const picture_margin = 0.05
+
+pub data Limits { camera: Camera, depth: Depth }
+
+type Fault =
+  | between_centimeters
+  | beyond_reach
+  | above_surface
+  | near_camera
+  | near_lamp(Int)
+  | in_picture
+
+// Refuses an arrangement unless each movable lamp is in an allowed place, in whole centimeters.
+pub fn Limits.check(self, arrangement: Arrangement) {
+  for index in 0..arrangement.lamps.size {
+    fault = @fault_of(arrangement.lamps, index) else continue
+    fail Problem { message: "lamps[{index}] of \"{arrangement.name}\" {fault.description()}" }
+  }
+}
+
+fn Limits.fault_of(self, lamps: [Lamp], index: Int) -> Fault? {
+  lamp = lamps[index]
+  reach = try lamp.reach
+  place = place_of(lamp)
+  if not is_whole(lamp.at) or not is_whole(lamp.aim) { return :between_centimeters }
+  if place.length() > reach + rounding_slack { return :beyond_reach }
+  if place.y > @depth { return :above_surface }
+  if is_too_short(place) { return :near_camera }
+  for other, neighbor in lamps {
+    if other != index and is_too_short(place - place_of(neighbor)) { return :near_lamp(other) }
+  }
+
+  if @is_in_picture(place) { :in_picture } else { none }
+}
+
+fn Limits.is_in_picture(self, place: Vec3) -> Bool {
+  (side, top) = @camera.half_frame_at(place.z)
+  margin = picture_margin - rounding_slack
+  place.z > 0 and place.x.abs() < side + margin and place.y.abs() < top + margin
+}
+
+fn is_too_short(gap: Vec3) -> Bool { gap.length() < clearance - rounding_slack }
+
+fn place_of(lamp: Lamp) -> Vec3 { point(lamp.at[0], lamp.at[1], lamp.at[2]) }
+
+// There's no slack here. Each has to be the very number that its two decimals are read as, or a
+// place that's printed and typed back in wouldn't be the one that was scored.
+fn is_whole(offsets: [Offset; 3]) -> Bool {
+  offsets.all(offset => (100 * offset).round() / 100 == offset)
+}
+
+fn Fault.description(self) -> Text {
+  match self {
+    :between_centimeters => "has a reach, so its at and aim have to be in whole centimeters"
+    :beyond_reach => "is farther from the camera than its reach"
+    :above_surface => "is above the surface"
+    :near_camera => "has to be at least 10 cm from the camera"
+    :near_lamp(other) => "has to be at least 10 cm from lamps[{other}]"
+    :in_picture => "has to be at least 5 cm out of the picture"
+  }
+}
