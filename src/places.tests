@@ -60,12 +60,12 @@ test "each part of a movable lamp's at and aim has to be in whole centimeters" {
   expect problem_with([lamp]).ends_with("in whole centimeters")
 }
 
-test "every number that has two decimals is in whole centimeters" {
+test "every number that has two decimals is in whole centimeters, and shifts end on one" {
   for centimeters in -100_000..=100_000 {
     size = centimeters.abs()
     typed = "{if centimeters < 0 { "-" } else { "" }}{size / 100}.{(size % 100).zero_pad(2)}"
     offset = typed.to_float() else panic("it's a number")
-    expect is_whole([offset, 0, 0])
+    expect is_whole([offset, 0, 0]) and shifted(0.07, centimeters - 7) == offset
   }
 }
 

@@ -4,7 +4,7 @@ import ./picture { Picture }
 import ./places { Limits }
 import ./plan { Arrangement, Plan, Problem }
 import ./scene { Scene }
-import ./scores { Scores, first_best }
+import ./scores { Scores, first_best, too_sparse }
 
 pub data Shot { arrangement: Arrangement, scores: Scores, picture: Picture }
 
@@ -82,8 +82,6 @@ fn shoot(scene: Scene, arrangement: Arrangement) -> Shot {
   claim if succeeds { is_taken_in(result, scene, arrangement) }
 
   exposure = scene.expose(scene.beams_of(arrangement))
-  scores = Scores.of(exposure)
-    else fail Problem { message: "the blobs are too small, for how far apart they are, to be seen" }
-
+  scores = Scores.of(exposure) else fail Problem { message: too_sparse }
   Shot { arrangement, scores, picture: Picture.develop(exposure) }
 }
