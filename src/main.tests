@@ -511,3 +511,12 @@ test "a name of soft hyphens and a space is refused as blank" with scenarios {
     `"arrangements[0].name": must be one line of text, and not blank`,
   )
 }
+
+test "a name that reads the same as a tuned one is refused" with scenarios {
+  arrangements = """
+    \{ "name": "arm  (Tuned)", "lamps": [] },
+    \{ "name": "Arm", "lamps": [\{ "at": [-0.3, 0.1, 0], "lumens": 3000, "reach": 0.35 }] }
+    """
+
+  expect_refused(red_fish_plan(arrangements), `two arrangements are named "Arm (tuned)"`)
+}

@@ -59,6 +59,11 @@ pub Lamp is Json { null_is_none = false }
 
 pub fn Lamp.is_movable(self) -> Bool { @reach is not none }
 
+// The name of its tuned arrangement, or none if it has no lamp to move.
+pub fn Arrangement.tuned_name(self) -> Name? {
+  if @lamps.any(lamp => lamp.is_movable()) { "{@name} (tuned)" } else { none }
+}
+
 // Why a plan can't be used, in words for its author.
 pub data Problem { message: Text }
 
@@ -81,10 +86,15 @@ pub fn parse(source: [u8]) -> Plan {
   // The recommendation is given by name, so two that share one couldn't be told apart.
   var names = Set<Text>()
   for arrangement in plan.arrangements {
-    if not names.add(name_key(arrangement.name)) {
-      fail Problem { message: "two arrangements are named \"{arrangement.name}\"" }
-    }
+    add_name(edit names, arrangement.name)
+    if arrangement.tuned_name() is some(name) { add_name(edit names, name) }
   }
 
   plan
+}
+
+fn add_name(edit names: Set<Text>, name: Str) {
+  if not names.add(name_key(name)) {
+    fail Problem { message: "two arrangements are named \"{name}\"" }
+  }
 }

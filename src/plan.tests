@@ -54,6 +54,21 @@ test "a name has to tell its arrangement from the others" {
     == `"arrangements[1].name": must be one line of text, and not blank`
 }
 
+test "a tuned name can't read the same as another, whichever is listed first" {
+  movable = sample.replace(`"beam"`, `"reach"`)
+  expect parse(movable.replace("None", "left  (Tuned)")) fails Problem {
+    message: `two arrangements are named "left  (Tuned)"`,
+  }
+
+  earlier = `"name": "left  (Tuned)", "lamps": [] }, { "name": "Left"`
+  expect parse(movable.replace(`"name": "Left"`, earlier)) fails Problem {
+    message: `two arrangements are named "Left (tuned)"`,
+  }
+
+  // An arrangement with no lamp to move isn't tuned, so that name is free.
+  expect problem_with("None", "Left (tuned)") == "nothing"
+}
+
 // Each row has ways to type what's read as one thing. The second "a" is Cyrillic.
 const spellings: List<List<Text>> = [
   [" ", "   ", "\u{a0}", "\u{2009} ", "\u{3000}", "\u{202f}\u{2003}", " \u{200b} "],

@@ -1,12 +1,12 @@
-// Trying each of a plan's arrangements in one scene, and recommending one.
+// Trying each of a plan's arrangements in one scene, as written and tuned, and recommending one.
 import ./camera { Width }
 import ./picture { Picture }
-import ./places { Limits }
 import ./plan { Arrangement, Plan, Problem }
 import ./scene { Scene }
 import ./scores { Scores, first_best, too_sparse }
+import ./tuning { Tuner }
 
-pub data Shot { arrangement: Arrangement, scores: Scores, picture: Picture }
+pub data Shot { arrangement: Arrangement, is_tuned: Bool, scores: Scores, picture: Picture }
 
 pub type Study { pub readonly shots: List<Shot>, pub readonly recommended: Int }
   // No shot has more contrast than the recommended one, and each that's listed before it has less.
@@ -35,16 +35,23 @@ pub fn Study.new(plan: Plan, width: Width) -> Study {
 
   if plan.arrangements.is_empty() { fail Problem { message: "there are no arrangements to try" } }
   scene = Scene(plan.dive, width)
-  limits = Limits { camera: scene.camera, depth: plan.dive.depth }
+  tuner = Tuner(plan.dive)
   for arrangement in plan.arrangements {
     if arrangement.lamps.find_where(lamp => lamp.at[1] > plan.dive.depth) is some(index) {
       fail Problem { message: "lamps[{index}] of \"{arrangement.name}\" is above the surface" }
     }
 
-    limits.check(arrangement)
+    tuner.limits.check(arrangement)
   }
 
-  shots = plan.arrangements.map(arrangement => shoot(scene, arrangement))
+  var shots = List<Shot>()
+  for arrangement in plan.arrangements {
+    shots.push(shoot(scene, arrangement, is_tuned: false))
+    if arrangement.tuned_name() is some(name) {
+      shots.push(shoot(scene, Arrangement { name, lamps: tuner.tune(arrangement) }, is_tuned: true))
+    }
+  }
+
   Study { recommended: first_best(shots.map(shot => shot.scores.contrast)), shots }
 }
 
@@ -78,10 +85,10 @@ spec fn is_taken_in(shot: Shot, scene: Scene, arrangement: Arrangement) -> Bool 
     and Picture.develop(scene.expose(beams)) == shot.picture
 }
 
-fn shoot(scene: Scene, arrangement: Arrangement) -> Shot {
+fn shoot(scene: Scene, arrangement: Arrangement, is_tuned: Bool) -> Shot {
   claim if succeeds { is_taken_in(result, scene, arrangement) }
 
   exposure = scene.expose(scene.beams_of(arrangement))
   scores = Scores.of(exposure) else fail Problem { message: too_sparse }
-  Shot { arrangement, scores, picture: Picture.develop(exposure) }
+  Shot { arrangement, is_tuned, scores, picture: Picture.develop(exposure) }
 }

@@ -152,3 +152,50 @@ test "any lamp is accepted right up to the surface, and refused a millimeter abo
     expect study_of(arrangements, dive) fails Problem { message }
   }
 }
+
+fn movable(name: Str, right: Offset) -> Arrangement {
+  Arrangement { name, lamps: [Lamp { at: [right, 0, 0], lumens: 2000, beam: 40, reach: 0.3 }] }
+}
+
+test "a tuned arrangement follows its own, competes like any other, and changes no other score" {
+  written: List<Arrangement> = [movable("Left", -0.1), one_lamp("Lens", 0.1), movable("Right", 0.3)]
+  study = study_of(written)
+  expect study.shots.map(shot => shot.arrangement.name)
+    == ["Left", "Left (tuned)", "Lens", "Right", "Right (tuned)"]
+  expect study.shots.map(shot => shot.is_tuned) == [false, true, false, false, true]
+  expect study.shots.filter(shot => not shot.is_tuned).map(shot => shot.arrangement) == written
+  expect study.best().is_tuned
+
+  // Each is shot just as it would be alone, with no reach.
+  for shot in study.shots {
+    lamps = shot.arrangement.lamps.map(lamp => Lamp { ..lamp, reach: none })
+    [alone] = study_of([Arrangement { name: "Alone", lamps }]).shots else panic("it isn't tuned")
+    expect shot.scores == alone.scores and shot.picture == alone.picture
+  }
+}
+
+test "the advice is the same at any width, and at 60 it's no worse than the start" {
+  plan = Plan { dive: night_dive(), arrangements: [movable("Arm", 0.1)] }
+  [start, tuned] = Study(plan, 60).shots else panic("it's tuned")
+  expect tuned.scores.contrast > start.scores.contrast
+  expect Study(plan, each(12, 91)).shots[1].arrangement == tuned.arrangement
+}
+
+test "a subject that shows at the width asked for, but not at 60, is refused only if it's tuned" {
+  dive = Dive { ..night_dive(), blobs: [Blob { ..ball(0.001), at: [0.4, 0, 0] }] }
+  expect Study(Plan { dive, arrangements: [one_lamp("Arm", 0.3)] }, 480) succeeds
+  expect Study(Plan { dive, arrangements: [movable("Arm", 0.3)] }, 480) fails Problem {
+    message: "the blobs are too small, for how far apart they are, to be seen",
+  }
+}
+
+test "a movable lamp that's above the surface or aimed at itself is refused under its own name" {
+  var high = movable("High", 0.1), inward = movable("Inward", 0.1)
+  high.lamps[0].at[1] = 0.2
+  inward.lamps[0].aim = [0.1, 0, -1.5]
+  expect study_of([high], Dive { ..night_dive(), depth: 0.19 }) fails Problem {
+    message: `lamps[0] of "High" is above the surface`,
+  }
+
+  expect study_of([inward]) fails Problem { message: `lamps[0] of "Inward" is aimed at itself` }
+}
