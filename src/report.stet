@@ -1,6 +1,7 @@
-// The table of scores that the command prints.
+// The table of scores that the command prints, and the places that tuning found.
 import unicode
-import ./study { Study }
+import ./plan { Lamp, Offset }
+import ./study { Shot, Study }
 
 pub fn of(study: Study) -> Text {
   claim result.ends_with("\n{recommendation(study)}\n")
@@ -11,7 +12,30 @@ pub fn of(study: Study) -> Text {
     rows.push([shot.arrangement.name, "{scores.contrast}", "{scores.color}%", "{scores.haze}%"])
   }
 
-  "{unicode.format_table(rows, [:left, :right, :right, :right])}\n{recommendation(study)}\n"
+  var text = unicode.format_table(rows, [:left, :right, :right, :right])
+  for shot in study.shots {
+    if not shot.is_tuned { continue }
+    text.add("\n{shot.arrangement.name}:\n")
+    for (at, aim) in figures(shot.arrangement.lamps) { text.add("  {at} {aim}\n") }
+  }
+
+  "{text}\n{recommendation(study)}\n"
+}
+
+// A line for each movable lamp. Each is in two halves, since a card hasn't room for it in one.
+pub fn figures(lamps: [Lamp]) -> List<(Text, Text)> {
+  var lines = List<(Text, Text)>()
+  for index, lamp in lamps {
+    if not lamp.is_movable() { continue }
+    lines.push(("lamps[{index}]: \"at\": {as_typed(lamp.at)},", "\"aim\": {as_typed(lamp.aim)}"))
+  }
+
+  lines
+}
+
+// A plan may have -0, and adding 0 drops its sign.
+fn as_typed(point: [Offset; 3]) -> Text {
+  "[{point.map(offset => (offset + 0).to_fixed(2)).join(", ")}]"
 }
 
 pub fn recommendation(study: Study) -> Text {

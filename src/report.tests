@@ -1,3 +1,4 @@
+import json
 import ./helpers { night_dive }
 import ./plan { Arrangement, Dive, Lamp, Plan }
 
@@ -30,4 +31,21 @@ test "the table has every arrangement, and the first of its best is recommended"
   }
 
   expect lines.last() == "Recommended: {winner}"
+}
+
+test "each movable lamp has a line, under its number among all the lamps" {
+  fixed = Lamp { at: [0.123, 0, 0], lumens: 1 }
+  lamp = Lamp { at: [-0.35, -0.1, 0.65], aim: [-1000, -0.0, 12], lumens: 1, reach: 1 }
+  expect figures([fixed, lamp, fixed])
+    == [(`lamps[1]: "at": [-0.35, -0.10, 0.65],`, `"aim": [-1000.00, 0.00, 12.00]`)]
+}
+
+test "every place in whole centimeters is read back as the very numbers that were printed" {
+  for centimeters in 0..=100_000 {
+    (right, left) = (F64(centimeters) / 100, F64(-centimeters) / 100)
+    lamp = Lamp { at: [right, left, 0], aim: [0, right, left], lumens: 1, reach: 1 }
+    (at, aim) = figures([lamp])[0]
+    typed = "\{ {at.trim_prefix("lamps[0]: ")} {aim}, \"lumens\": 1, \"reach\": 1 }"
+    expect json.decode_strict<Lamp>(typed) == lamp
+  }
 }
