@@ -1,6 +1,6 @@
 // The table of scores that the command prints, and the places that tuning found.
 import unicode
-import ./plan { Lamp, Offset }
+import ./plan { Offset }
 import ./study { Shot, Study }
 
 pub fn of(study: Study) -> Text {
@@ -16,16 +16,17 @@ pub fn of(study: Study) -> Text {
   for shot in study.shots {
     if not shot.is_tuned { continue }
     text.add("\n{shot.arrangement.name}:\n")
-    for (at, aim) in figures(shot.arrangement.lamps) { text.add("  {at} {aim}\n") }
+    for (at, aim) in figures(shot) { text.add("  {at} {aim}\n") }
   }
 
   "{text}\n{recommendation(study)}\n"
 }
 
-// A line for each movable lamp. Each is in two halves, since a card hasn't room for it in one.
-pub fn figures(lamps: [Lamp]) -> List<(Text, Text)> {
+// A tuned shot's line for each movable lamp, in two halves, since a card is too narrow for it.
+pub fn figures(shot: Shot) -> List<(Text, Text)> {
+  if not shot.is_tuned { return [] }
   var lines = List<(Text, Text)>()
-  for index, lamp in lamps {
+  for index, lamp in shot.arrangement.lamps {
     if not lamp.is_movable() { continue }
     lines.push(("lamps[{index}]: \"at\": {as_typed(lamp.at)},", "\"aim\": {as_typed(lamp.aim)}"))
   }

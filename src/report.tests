@@ -1,6 +1,8 @@
 import json
 import ./helpers { night_dive }
+import ./picture { Picture }
 import ./plan { Arrangement, Dive, Lamp, Plan }
+import ./scores { Scores }
 
 // With so few places for a lamp, a plan often has a tie.
 type Arm = Int where 0 <= it <= 3
@@ -33,10 +35,19 @@ test "the table has every arrangement, and the first of its best is recommended"
   expect lines.last() == "Recommended: {winner}"
 }
 
+fn tuned_shot(lamps: List<Lamp>) -> Shot {
+  Shot {
+    arrangement: Arrangement { name: "Arm (tuned)", lamps },
+    is_tuned: true,
+    scores: Scores { contrast: 0, color: 0, haze: 0 },
+    picture: Picture { width: 0, height: 0, pixels: [] },
+  }
+}
+
 test "each movable lamp has a line, under its number among all the lamps" {
   fixed = Lamp { at: [0.123, 0, 0], lumens: 1 }
   lamp = Lamp { at: [-0.35, -0.1, 0.65], aim: [-1000, -0.0, 12], lumens: 1, reach: 1 }
-  expect figures([fixed, lamp, fixed])
+  expect figures(tuned_shot([fixed, lamp, fixed]))
     == [(`lamps[1]: "at": [-0.35, -0.10, 0.65],`, `"aim": [-1000.00, 0.00, 12.00]`)]
 }
 
@@ -44,7 +55,7 @@ test "every place in whole centimeters is read back as the very numbers that wer
   for centimeters in 0..=100_000 {
     (right, left) = (F64(centimeters) / 100, F64(-centimeters) / 100)
     lamp = Lamp { at: [right, left, 0], aim: [0, right, left], lumens: 1, reach: 1 }
-    (at, aim) = figures([lamp])[0]
+    (at, aim) = figures(tuned_shot([lamp]))[0]
     typed = "\{ {at.trim_prefix("lamps[0]: ")} {aim}, \"lumens\": 1, \"reach\": 1 }"
     expect json.decode_strict<Lamp>(typed) == lamp
   }

@@ -30,6 +30,12 @@ const name_width = shot_width - lamp_map.width - 20  // with some room on either
 const recommendation_size = 20
 const recommendation_spacing = 26
 
+// A tuned card has two lines for each movable lamp, under its scores and its map.
+const figure_size = 15
+const figure_spacing = 20
+const figures_height = 2 * figure_spacing + 8
+const aim_indent = 70
+
 const ink = "#e9f1f5"
 const faint_ink = "#93a7b3"
 const gold = "#ffcf5a"
@@ -47,11 +53,14 @@ pub fn of(dive: Dive, study: Study, by_depth: [Frame], by_distance: [Frame]) -> 
     row = study.shots[first..].first_items(columns)
     names = row.map(shot => lines.wrap(shot.arrangement.name, name_size, name_width))
 
-    // The cards in a row are all as tall as its longest name needs, so that their scores line up.
+    // The cards in a row all have room for its longest name, so that their scores line up.
     most_lines = names.map(name => name.size).max() else panic("a row has a shot")
-    card_height = shot_height + caption_height + (most_lines - 1) * name_spacing
+    most_figures = row.map(shot => report.figures(shot).size).max() else panic("a row has a shot")
+    caption_end = shot_height + caption_height + (most_lines - 1) * name_spacing
+    card_height = caption_end + most_figures * figures_height
     for column, shot in row {
-      drawn = shot_card(shot, names[column], card_height, map, first + column == study.recommended)
+      is_recommended = first + column == study.recommended
+      drawn = shot_card(shot, names[column], caption_end, card_height, map, is_recommended)
       parts.push(moved(margin + column * (shot_width + gap), top, drawn))
     }
 
@@ -84,17 +93,34 @@ fn heading(dive: Dive, recommendation: [Text]) -> Html {
   ])
 }
 
-fn shot_card(shot: Shot, name: [Text], height: Int, map: LampMap, is_recommended: Bool) -> Html {
+fn shot_card(
+  shot: Shot,
+  name: [Text],
+  caption_end: Int,
+  height: Int,
+  map: LampMap,
+  is_recommended: Bool,
+) -> Html {
   scores = shot.scores
   color = if is_recommended { gold } else { ink }
   var parts: List<Html> = [
     "<rect width='{shot_width}' height='{height}' fill='{card}'/>",
     image(shot.picture, shot_width, shot_height),
     labels(14, shot_height + 28, name_size, name_spacing, color, name),
-    label(14, height - 39, 22, color, "Contrast {scores.contrast}"),
-    label(14, height - 14, 15, faint_ink, "Color kept {scores.color}% · Haze {scores.haze}%"),
-    moved(shot_width - lamp_map.width, height - lamp_map.height, map.draw(shot.arrangement.lamps)),
+    label(14, caption_end - 39, 22, color, "Contrast {scores.contrast}"),
+    label(14, caption_end - 14, 15, faint_ink, "Color kept {scores.color}% · Haze {scores.haze}%"),
+    moved(
+      shot_width - lamp_map.width,
+      caption_end - lamp_map.height,
+      map.draw(shot.arrangement.lamps),
+    ),
   ]
+
+  for index, (at, aim) in report.figures(shot) {
+    y = caption_end + index * figures_height + figure_size
+    parts.push(label(14, y, figure_size, ink, at))
+    parts.push(label(14 + aim_indent, y + figure_spacing, figure_size, ink, aim))
+  }
 
   if is_recommended {
     parts.push("""

@@ -23,7 +23,7 @@ fn marks_of(svg: Str) -> List<Mark> {
   for piece in svg.split('<') {
     (tag, some(text)) = piece.cut('>') else continue
     (left, top) = origins.last() else panic("no group is closed twice")
-    mark = Mark { tag: tag.replace(`"`, "'"), text, x: left, y: top }
+    mark = Mark { tag: tag.replace(`"`, "'"), text: text.replace("&quot;", `"`), x: left, y: top }
     if tag == "/g" {
       _ = origins.pop()
     } else if mark.is_a("g") {
@@ -253,4 +253,38 @@ test "any name is whole, inside its card, and clear of everything else" (
   expect cards.size == 4 and cards[..3].all(it => it.y + it.height < cards[3].y)
   title = marks.first_where(mark => mark.text.starts_with("With depth")) else panic("it's there")
   expect_stacked([title], cards[3].y + cards[3].height, marks[0].number("height") else 0)
+}
+
+test "a tuned card has the printed figures under its scores and its map, which shows them" {
+  key = Lamp { at: [-0.1, 0, 0], lumens: 1000, beam: 40, reach: 0.25 }
+  off = List.filled_by(each(0, 2), n => Lamp { at: [0.2, F64(n), 0], lumens: 0, reach: 3 })
+  arrangements: List<Arrangement> = [
+    Arrangement { name: "Arm", lamps: [Lamp { at: [0, 0.3, 0], lumens: 0 }, key] + off },
+    Arrangement { name: "W".repeat(each(1, 50)), lamps: [] },
+    Arrangement { name: "Next row", lamps: [] },
+  ]
+
+  study = Study(Plan { dive, arrangements }, 12)
+  cards = cards_of(of(dive, study, [], []))
+  tuned = cards[1]
+  tuned.expect_picture(study.shots[1].picture)
+  expect tuned.texts()[0] == "Arm (tuned)"
+  expect cards.filter(it => it.texts().any(text => text.starts_with("lamps["))) == [tuned]
+
+  figures = tuned.all("text")[3..].filter(mark => mark.text != "RECOMMENDED")
+  printed = report.of(study).lines().filter(line => line.starts_with("  ")).map(it => "{it.trim()}")
+  expect printed.size == 1 + off.size
+  expect figures.map(mark => mark.text).join(" ") == printed.join(" ")
+
+  [map] = tuned.all("svg") else panic("a card has one map")
+  expect_stacked(tuned.all("text")[..3], tuned.y + F64(shot_height), map.y + F64(lamp_map.height))
+  expect_stacked(figures, map.y + F64(lamp_map.height), tuned.y + tuned.height)
+  expect cards[..3].all(it => it.height == tuned.height and it.y + it.height < cards[3].y)
+
+  // The key lamp's bulb has moved, to where the map of all the shots puts its new place.
+  bulbs = cards[..2].map(it => it.all("circle").map(mark => mark.tag))
+  drawn = LampMap(dive.distance, study.shots.map(shot => shot.arrangement))
+    .draw(study.shots[1].arrangement.lamps)
+  expect bulbs[1] == marks_of(drawn.text()).filter(mark => mark.is_a("circle")).map(it => it.tag)
+  expect bulbs[1] != bulbs[0]
 }

@@ -33,6 +33,14 @@ plan = {
     },
     "arrangements": [{"name": name, "lamps": []} for name in names],
 }
+
+# The last one is tuned, and has the longest figures that a plan can. Its lamps are off, so they stay.
+lamps = [{"at": [0, 0, 0], "lumens": 0}] * 10 + [
+    {"at": [-570 - n, -570, -570], "aim": [-1000] * 3, "lumens": 0, "reach": 1000} for n in range(3)
+]
+arms = "Three arms, with a name that takes more than one line"
+plan["arrangements"].append({"name": arms, "lamps": lamps})
+names += [arms, arms + " (tuned)"]
 json.dump(plan, open("plan.json", "w"))
 command = [os.environ["PROGRAM"], "plan.json", "sheet.svg", "--width", "12"]
 printed = subprocess.run(command, check=True, capture_output=True, encoding="utf-8").stdout
@@ -47,6 +55,7 @@ found.textContent = JSON.stringify(["", "DejaVu Sans"].map(font => {
   const cards = [...sheet.querySelectorAll("image")].map(image => ({
     back: box(image.previousElementSibling),
     picture: box(image),
+    map_top: image.parentNode.querySelector("svg")?.parentNode.getScreenCTM().f,
     texts: texts(image.parentNode).filter(it => it.text != "RECOMMENDED"),
   }));
   return { sheet: box(sheet), heading: texts(sheet.querySelector("g")), cards };
@@ -67,7 +76,7 @@ def expect_within(texts, left, top, right, bottom):
         assert top <= text["top"] and text["bottom"] <= bottom, text
 
 
-map_width = 150
+map_width, map_height = 150, 96
 for layout in layouts:
     sheet, heading, cards = layout["sheet"], layout["heading"], layout["cards"]
     expect_within(heading, sheet["left"], sheet["top"], sheet["right"], cards[0]["back"]["top"])
@@ -77,6 +86,14 @@ for layout in layouts:
     for card in cards:
         back = card["back"]
         expect_within(card["texts"], back["left"], card["picture"]["bottom"], back["right"], back["bottom"])
+
+    tuned = cards[len(names) - 1]
+    figures, tuned["texts"] = tuned["texts"][-6:], tuned["texts"][:-6]
+    assert " ".join(line["text"] for line in figures).split() == " ".join(printed.splitlines()[-5:-2]).split()
+    above = max(tuned["texts"][-1]["bottom"], tuned["map_top"] + map_height)
+    for line in figures:
+        expect_within([line], tuned["back"]["left"], above, tuned["back"]["right"], tuned["back"]["bottom"])
+        above = line["bottom"]
 
     for name, card in zip(names, cards):
         *lines, contrast, _ = card["texts"]
