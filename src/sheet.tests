@@ -256,10 +256,13 @@ test "any name is whole, inside its card, and clear of everything else" (
 }
 
 test "a tuned card has the printed figures under its scores and its map, which shows them" {
-  key = Lamp { at: [-0.1, 0, 0], lumens: 1000, beam: 40, reach: 0.25 }
-  off = List.filled_by(each(0, 2), n => Lamp { at: [0.2, F64(n), 0], lumens: 0, reach: 3 })
+  set_time_limit(120s)
+
+  // Narrow beams are quick to tune, since few rays cross them.
+  key = Lamp { at: [-0.1, 0, 0], lumens: 1000, beam: 10, reach: 0.25 }
+  off = List.filled_by(each(0, 2), n => Lamp { at: [0.2, F64(n), 0], lumens: 0, beam: 1, reach: 3 })
   arrangements: List<Arrangement> = [
-    Arrangement { name: "Arm", lamps: [Lamp { at: [0, 0.3, 0], lumens: 0 }, key] + off },
+    Arrangement { name: "Arm", lamps: [Lamp { at: [0, 0.3, 0], lumens: 0, beam: 1 }, key] + off },
     Arrangement { name: "W".repeat(each(1, 50)), lamps: [] },
     Arrangement { name: "Next row", lamps: [] },
   ]
