@@ -20,8 +20,37 @@ type Fault =
   | near_lamp(Int)
   | in_picture
 
-// Refuses an arrangement unless each movable lamp is in an allowed place, in whole centimeters.
+// Each movable lamp is in an allowed place, in whole centimeters.
+pub spec fn Limits.allow(self, lamps: [Lamp]) -> Bool {
+  every index in 0..lamps.size { @allow_one(lamps, index) }
+}
+
+// The rules in their owner's terms, with a nanometer for rounding.
+spec fn Limits.allow_one(self, lamps: [Lamp], index: Int) -> Bool {
+  lamp = lamps.get(index) else return false
+  reach = lamp.reach else return true
+  place = point(lamp.at[0], lamp.at[1], lamp.at[2])
+  (side, top) = @camera.half_frame_at(place.z)
+  has_two_decimals(lamp.at)
+    and has_two_decimals(lamp.aim)
+    and place.length() <= reach + 1e-9
+    and place.y <= @depth
+    and place.length() >= 0.1 - 1e-9
+    and (every at, other in lamps {
+      at == index or (place - point(other.at[0], other.at[1], other.at[2])).length() >= 0.1 - 1e-9
+    })
+    and (place.z <= 0
+      or place.x.abs() >= side + (0.05 - 1e-9)
+      or place.y.abs() >= top + (0.05 - 1e-9))
+}
+
+spec fn has_two_decimals(offsets: [Offset; 3]) -> Bool {
+  every offset in offsets { (100 * offset).round() / 100 == offset }
+}
+
 pub fn Limits.check(self, arrangement: Arrangement) {
+  claim succeeds == @allow(arrangement.lamps)
+
   for index in 0..arrangement.lamps.size {
     fault = @fault_of(arrangement.lamps, index) else continue
     fail Problem { message: "lamps[{index}] of \"{arrangement.name}\" {fault.description()}" }
@@ -29,27 +58,33 @@ pub fn Limits.check(self, arrangement: Arrangement) {
 }
 
 fn Limits.fault_of(self, lamps: [Lamp], index: Int) -> Fault? {
+  require 0 <= index < lamps.size
+
+  claim (result is none) == @allow_one(lamps, index)
+
   lamp = lamps[index]
   reach = try lamp.reach
   place = place_of(lamp)
   if not is_whole(lamp.at) or not is_whole(lamp.aim) { return :between_centimeters }
-  if place.length() > reach + rounding_slack { return :beyond_reach }
+  if not is_within(place, reach) { return :beyond_reach }
   if place.y > @depth { return :above_surface }
-  if is_too_short(place) { return :near_camera }
+  if not is_clear(place) { return :near_camera }
   for other, neighbor in lamps {
-    if other != index and is_too_short(place - place_of(neighbor)) { return :near_lamp(other) }
+    if other != index and not is_clear(place - place_of(neighbor)) { return :near_lamp(other) }
   }
 
-  if @is_in_picture(place) { :in_picture } else { none }
+  if @is_out_of_picture(place) { none } else { :in_picture }
 }
 
-fn Limits.is_in_picture(self, place: Vec3) -> Bool {
+fn Limits.is_out_of_picture(self, place: Vec3) -> Bool {
   (side, top) = @camera.half_frame_at(place.z)
   margin = picture_margin - rounding_slack
-  place.z > 0 and place.x.abs() < side + margin and place.y.abs() < top + margin
+  place.z <= 0 or place.x.abs() >= side + margin or place.y.abs() >= top + margin
 }
 
-fn is_too_short(gap: Vec3) -> Bool { gap.length() < clearance - rounding_slack }
+fn is_within(place: Vec3, reach: F64) -> Bool { place.length() <= reach + rounding_slack }
+
+fn is_clear(gap: Vec3) -> Bool { gap.length() >= clearance - rounding_slack }
 
 fn place_of(lamp: Lamp) -> Vec3 { point(lamp.at[0], lamp.at[1], lamp.at[2]) }
 

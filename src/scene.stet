@@ -4,7 +4,7 @@ import ./camera { Camera, Width }
 import ./exposure { Exposure, Pixel }
 import ./haze
 import ./lighting { Beam, light_from }
-import ./plan { Arrangement, Dive, Problem }
+import ./plan { Arrangement, Dive, Lamp, Problem }
 import ./space { Ray, point }
 import ./specks { Speck, drifting_in }
 import ./spectrum { Rgb, Spectrum, dark }
@@ -62,8 +62,12 @@ pub fn Scene.beams_of(self, arrangement: Arrangement) -> List<Beam> {
     }
   }
 
+  claim if succeeds { identical(result, @beams_from(arrangement.lamps)) }
+
   var beams = List<Beam>()
   for index, lamp in arrangement.lamps {
+    invariant identical(beams, @beams_from(arrangement.lamps[..index]))
+
     beam = Beam.of(lamp, @camera.place)
       else fail Problem { message: "lamps[{index}] of \"{arrangement.name}\" is aimed at itself" }
 
@@ -71,6 +75,10 @@ pub fn Scene.beams_of(self, arrangement: Arrangement) -> List<Beam> {
   }
 
   beams
+}
+
+pub spec fn Scene.beams_from(self, lamps: [Lamp]) -> [Beam] {
+  lamps.filter_map(lamp => Beam.of(lamp, @camera.place))
 }
 
 pub fn Scene.expose(self, beams: [Beam]) -> Exposure {

@@ -24,21 +24,42 @@ table Move  | is_aim: Bool | axis: Int | sign: Int {
   aim_up    | true         | 1         | 1
 }
 
-pub type Tuner { scene: Scene, pub readonly limits: Limits }
+pub type Tuner { pub readonly scene: Scene, pub readonly limits: Limits }
 
 data Trial { arrangement: Arrangement, contrast: Percent }
 
 pub fn Tuner.new(dive: Dive) -> Tuner {
+  claim if succeeds {
+    Scene(dive, 60) returns scene
+      and identical(result.scene, scene)
+      and identical(result.limits, Limits { camera: scene.camera, depth: dive.depth })
+  }
+
   scene = Scene(dive, judging_width)
   Tuner { limits: Limits { camera: scene.camera, depth: dive.depth }, scene }
 }
 
 // The arrangement's lamps, with the movable ones where no move of the last step helps.
 pub fn Tuner.tune(self, start: Arrangement) -> List<Lamp> {
+  claim if succeeds {
+    @limits.allow(result) and are_only_moved(start.lamps, result)
+  }
+
+  claim if succeeds {
+    contrast_in(@scene, start.lamps) is some(before)
+      and contrast_in(@scene, result) is some(after)
+      and after >= before
+  }
+
   var present = @trial_of(start)
+  spec first = present.contrast
   for step in steps {
+    invariant @is_sound(present, start.lamps) and present.contrast >= first
+
     // Each move gains at least 0.1, so there can't be more than a thousand.
     loop {
+      invariant @is_sound(present, start.lamps) and present.contrast >= first
+
       best = @after_best_move(present, step)
       if best.contrast <= present.contrast { break }
       present = best
@@ -50,10 +71,17 @@ pub fn Tuner.tune(self, start: Arrangement) -> List<Lamp> {
 
 // Returns `present` if no move helps.
 fn Tuner.after_best_move(self, present: Trial, step: Int) -> Trial {
+  spec lamps = present.arrangement.lamps
+  claim if @is_sound(present, lamps) { @is_sound(result, lamps) }
+
   var best = present
   for index, lamp in present.arrangement.lamps {
+    invariant if @is_sound(present, lamps) { @is_sound(best, lamps) }
+
     if not lamp.is_movable() { continue }
     for move in Move.all {
+      invariant if @is_sound(present, lamps) { @is_sound(best, lamps) }
+
       var arrangement = present.arrangement
       arrangement.lamps[index] = moved(lamp, move, step) else continue
 
@@ -67,6 +95,12 @@ fn Tuner.after_best_move(self, present: Trial, step: Int) -> Trial {
 }
 
 fn Tuner.trial_of(self, arrangement: Arrangement) -> Trial {
+  claim if succeeds {
+    identical(result.arrangement, arrangement)
+      and @limits.allow(arrangement.lamps)
+      and contrast_in(@scene, arrangement.lamps) == result.contrast
+  }
+
   @limits.check(arrangement)
   scores = Scores.of(@scene.expose(@scene.beams_of(arrangement)))
     else fail Problem { message: too_sparse }
@@ -76,7 +110,36 @@ fn Tuner.trial_of(self, arrangement: Arrangement) -> Trial {
 
 // Returns none if that would go beyond what a plan may hold.
 fn moved(take lamp: Lamp, move: Move, step: Int) -> Lamp? {
+  claim if result is some(next) {
+    identical(next, Lamp { ..old lamp, at: next.at, aim: next.aim })
+  }
+
   edit offsets = if move.is_aim { lamp.aim } else { lamp.at }
   offsets[move.axis] = try Offset.of(shifted(offsets[move.axis], move.sign * step))
   lamp
+}
+
+// The trial's lamps are the given ones, moved to allowed places, and its contrast is theirs.
+spec fn Tuner.is_sound(self, trial: Trial, given: [Lamp]) -> Bool {
+  @limits.allow(trial.arrangement.lamps)
+    and are_only_moved(given, trial.arrangement.lamps)
+    and contrast_in(@scene, trial.arrangement.lamps) == trial.contrast
+}
+
+// Nothing has changed but the places and the aims of lamps that have a reach.
+pub spec fn are_only_moved(before: [Lamp], after: [Lamp]) -> Bool {
+  after.size == before.size and every index, lamp in before {
+    identical(
+      after[index],
+      if lamp.reach is none {
+        lamp
+      } else {
+        Lamp { ..lamp, at: after[index].at, aim: after[index].aim }
+      },
+    )
+  }
+}
+
+pub spec fn contrast_in(scene: Scene, lamps: [Lamp]) -> Percent? {
+  Scores.of(scene.expose(scene.beams_from(lamps)))?.contrast
 }

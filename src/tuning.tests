@@ -38,7 +38,7 @@ fn is_allowed_by_hand(poses: [Pose], index: Int, depth: Int) -> Bool {
     and (z <= 0 or 10 * x.abs() >= 3 * z + 50 or 10 * y.abs() >= 2 * z + 50)
 }
 
-fn contrast_in(scene: Scene, lamps: List<Lamp>) -> Percent {
+fn contrast_by_hand(scene: Scene, lamps: List<Lamp>) -> Percent {
   Scores.of(scene.expose(scene.beams_of(arm(lamps))))?.contrast else panic("the ball is in view")
 }
 
@@ -58,7 +58,7 @@ fn tuned_by_hand(scene: Scene, take poses: List<Pose>, depth: Int) -> List<Pose>
         }
       }
 
-      contrasts = choices.map(choice => contrast_in(scene, lamps_of(choice)))
+      contrasts = choices.map(choice => contrast_by_hand(scene, lamps_of(choice)))
       highest = contrasts.max() else panic("it can stay put")
       if highest == contrasts[0] { break }
       poses = choices[contrasts.find(highest) else panic("it's one of them")]
