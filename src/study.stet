@@ -1,6 +1,7 @@
 // Trying each of a plan's arrangements in one scene, as written and tuned, and recommending one.
 import ./camera { Width }
 import ./picture { Picture }
+import ./places { Limits }
 import ./plan { Arrangement, Plan, Problem }
 import ./scene { Scene }
 import ./scores { Scores, first_best, too_sparse }
@@ -17,14 +18,29 @@ pub type Study { pub readonly shots: List<Shot>, pub readonly recommended: Int }
   }
 
 pub fn Study.new(plan: Plan, width: Width) -> Study {
-  // Each arrangement is shot in its place, just as it would be alone in the dive's own scene.
+  // Each arrangement is listed in its place, just as it was written.
+  claim if succeeds { identical(as_written(result.shots), plan.arrangements) }
+
+  // Each one, tuned or not, is shot just as it would be alone in the dive's own scene.
   claim if succeeds {
     Scene(plan.dive, width) returns scene
-      and result.shots.size == plan.arrangements.size
-      and every index, arrangement in plan.arrangements {
-        is_taken_in(result.shots[index], scene, arrangement)
-      }
+      and every shot in result.shots { is_taken_in(shot, scene, shot.arrangement) }
   }
+
+  // Each that has a movable lamp is followed by its tuned one, and no other shot is tuned.
+  claim if succeeds {
+    Tuner(plan.dive) returns tuner and is_paired(result.shots, tuner)
+  }
+
+  // Every movable lamp that's scored is in an allowed place.
+  claim if succeeds {
+    Scene(plan.dive, 60) returns scene and every shot in result.shots {
+      Limits { camera: scene.camera, depth: plan.dive.depth }.allow(shot.arrangement.lamps)
+    }
+  }
+
+  // At width 60, tuning never lowers contrast.
+  claim if succeeds and width == 60 { never_falls(result.shots) }
 
   // No lamp that's scored is higher above the camera than the dive is deep.
   claim if succeeds {
@@ -45,7 +61,16 @@ pub fn Study.new(plan: Plan, width: Width) -> Study {
   }
 
   var shots = List<Shot>()
-  for arrangement in plan.arrangements {
+  for index, arrangement in plan.arrangements {
+    invariant identical(as_written(shots), plan.arrangements[..index])
+    invariant every shot in shots { is_taken_in(shot, scene, shot.arrangement) }
+    invariant is_paired(shots, tuner)
+    invariant if width == 60 { never_falls(shots) }
+    invariant every shot in shots { tuner.limits.allow(shot.arrangement.lamps) }
+    invariant every shot in shots {
+      every lamp in shot.arrangement.lamps { lamp.at[1] <= plan.dive.depth }
+    }
+
     shots.push(shoot(scene, arrangement, is_tuned: false))
     if arrangement.tuned_name() is some(name) {
       shots.push(shoot(scene, Arrangement { name, lamps: tuner.tune(arrangement) }, is_tuned: true))
@@ -55,20 +80,16 @@ pub fn Study.new(plan: Plan, width: Width) -> Study {
   Study { recommended: first_best(shots.map(shot => shot.scores.contrast)), shots }
 }
 
-// An arrangement's scores don't depend on its name, on which others are listed, or on their order.
-pub proof fn only_its_lamps_count(plan: Plan, at: Size, other: Plan, other_at: Size, width: Width) {
+// An arrangement's scores don't depend on its name, on which others are listed, on their order, or
+// on whether its lamps were put there by tuning or by hand.
+pub proof fn only_its_lamps_count(plan: Plan, other: Plan, width: Width) {
   require identical(plan.dive, other.dive)
-  require at < plan.arrangements.size, other_at < other.arrangements.size
-  require identical(plan.arrangements[at].lamps, other.arrangements[other_at].lamps)
 
   claim if Study(plan, width) returns first and Study(other, width) returns second {
-    first.shots[at].scores == second.shots[other_at].scores
-  }
-
-  if Study(plan, width) returns first and Study(other, width) returns second {
-    if Scene(plan.dive, width) returns scene {
-      prove is_taken_in(first.shots[at], scene, plan.arrangements[at])
-      prove is_taken_in(second.shots[other_at], scene, other.arrangements[other_at])
+    every one in first.shots {
+      every two in second.shots {
+        if identical(one.arrangement.lamps, two.arrangement.lamps) { one.scores == two.scores }
+      }
     }
   }
 }
@@ -85,8 +106,39 @@ spec fn is_taken_in(shot: Shot, scene: Scene, arrangement: Arrangement) -> Bool 
     and Picture.develop(scene.expose(beams)) == shot.picture
 }
 
+spec fn as_written(shots: [Shot]) -> [Arrangement] {
+  shots.filter(shot => not shot.is_tuned).map(shot => shot.arrangement)
+}
+
+spec fn is_paired(shots: [Shot], tuner: Tuner) -> Bool {
+  every at, shot in shots {
+    if shot.is_tuned {
+      at > 0
+        and not shots[at - 1].is_tuned
+        and is_tuned_from(shot, shots[at - 1].arrangement, tuner)
+    } else {
+      shot.arrangement.lamps.any(lamp => lamp.reach is not none)
+        == (at + 1 < shots.size and shots[at + 1].is_tuned)
+    }
+  }
+}
+
+spec fn is_tuned_from(shot: Shot, start: Arrangement, tuner: Tuner) -> Bool {
+  tuner.tune(start) returns _
+    and tuner.tune(start) returns lamps
+    and identical(shot.arrangement.lamps, lamps)
+}
+
+spec fn never_falls(shots: [Shot]) -> Bool {
+  every at in 1..shots.size {
+    if shots[at].is_tuned { shots[at].scores.contrast >= shots[at - 1].scores.contrast }
+  }
+}
+
 fn shoot(scene: Scene, arrangement: Arrangement, is_tuned: Bool) -> Shot {
-  claim if succeeds { is_taken_in(result, scene, arrangement) }
+  claim if succeeds {
+    is_taken_in(result, scene, arrangement) and result.is_tuned == is_tuned
+  }
 
   exposure = scene.expose(scene.beams_of(arrangement))
   scores = Scores.of(exposure) else fail Problem { message: too_sparse }
