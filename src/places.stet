@@ -90,7 +90,9 @@ fn place_of(lamp: Lamp) -> Vec3 { point(lamp.at[0], lamp.at[1], lamp.at[2]) }
 
 // There's no slack here. Each has to be the very number that its two decimals are read as, or a
 // place that's printed and typed back in wouldn't be the one that was scored.
-fn is_whole(offsets: [Offset; 3]) -> Bool { offsets.all(offset => shifted(offset, 0) == offset) }
+fn is_whole(offsets: [Offset; 3]) -> Bool {
+  offsets.all(offset => (100 * offset).round() / 100 == offset)
+}
 
 // It counts in whole centimeters, so that no rounding builds up from one shift to the next.
 pub fn shifted(offset: Offset, centimeters: Int) -> F64 {
