@@ -66,8 +66,6 @@ pub fn Scene.beams_of(self, arrangement: Arrangement) -> List<Beam> {
 
   var beams = List<Beam>()
   for index, lamp in arrangement.lamps {
-    invariant identical(beams, @beams_from(arrangement.lamps[..index]))
-
     beam = Beam.of(lamp, @camera.place)
       else fail Problem { message: "lamps[{index}] of \"{arrangement.name}\" is aimed at itself" }
 

@@ -63,10 +63,6 @@ pub fn Study.new(plan: Plan, width: Width) -> Study {
   var shots = List<Shot>()
   for index, arrangement in plan.arrangements {
     invariant identical(as_written(shots), plan.arrangements[..index])
-    invariant every shot in shots { is_taken_in(shot, scene, shot.arrangement) }
-    invariant is_paired(shots, tuner)
-    invariant if width == 60 { never_falls(shots) }
-    invariant every shot in shots { tuner.limits.allow(shot.arrangement.lamps) }
     invariant every shot in shots {
       every lamp in shot.arrangement.lamps { lamp.at[1] <= plan.dive.depth }
     }

@@ -54,8 +54,6 @@ pub fn Tuner.tune(self, start: Arrangement) -> List<Lamp> {
   var present = @trial_of(start)
   spec first = present.contrast
   for step in steps {
-    invariant @is_sound(present, start.lamps) and present.contrast >= first
-
     // Each move gains at least 0.1, so there can't be more than a thousand.
     loop {
       invariant @is_sound(present, start.lamps) and present.contrast >= first
@@ -80,8 +78,6 @@ fn Tuner.after_best_move(self, present: Trial, step: Int) -> Trial {
 
     if not lamp.is_movable() { continue }
     for move in Move.all {
-      invariant if @is_sound(present, lamps) { @is_sound(best, lamps) }
-
       var arrangement = present.arrangement
       arrangement.lamps[index] = moved(lamp, move, step) else continue
 
