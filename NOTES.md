@@ -32,14 +32,12 @@ None.
 - For their light, the camera, the lamps and the subject all count as being at the dive's depth, with no surface or seabed in view. Aims, blobs and the strips' standard lamp may be above the surface.
 - The strips of small pictures use standard lighting, and not the plan's: 20000 lux of daylight for depth, and one white lamp at night for distance. Distances over 1000 m are left out, and titles give lengths to the millimeter, or from 10000 m to the centimeter.
 - A plan is refused, and nothing is saved, if it has an unknown field, no blobs, no arrangements, a blob that isn't at least 1 cm in front of the camera, a glow whose center is on no blob, a lamp that's aimed at its own place, or a subject too sparse to show in any pixel.
-- A name of nothing but invisible characters and spaces is refused as blank.
 - When names are compared, spaces at either end and how an accent was typed don't count. The invisible characters are those that Unicode calls default ignorable.
 - A name takes as many lines as it needs, inside its card and clear of the scores and the map. So does the recommendation, inside the sheet. Lines break at spaces of any kind, and inside a word only if it may be too wide for a line. The cards in a row all grow to fit its longest name.
 - The viewer picks the font, so letters' widths are estimated on the wide side, and a line may break earlier than it had to. A viewer draws a run of plain spaces as one. A great pile of accents on one letter can reach out of its line.
-- A lamp with a `reach` is movable. Its place is allowed if it's within that reach of the camera, not above the surface, at least 10 cm from the camera and from each other lamp, and at least 5 cm out of the picture. It has to start in one, with its `at` and `aim` in whole centimeters.
-- Each arrangement with a movable lamp is followed by "NAME (tuned)". Tuning makes the move that raises the printed contrast at width 60 the most, by steps of 20, 10, 5 and then 2 cm. The new places are printed, and are on its card.
-- A place may miss its reach, the 10 cm or the 5 cm by a nanometer, so that rounding can't refuse one that's exactly at the limit. The surface and whole centimeters are exact, so 0.30000000000000004 is refused.
+- A movable lamp's place may miss its reach, the 10 cm or the 5 cm by a nanometer, so that rounding can't refuse one that's exactly at the limit. The surface and whole centimeters are exact, so 0.30000000000000004 is refused.
 - A move doesn't count if it would aim a lamp at its own place, or take its aim past 1000 m.
 - When a tuned name reads the same as another, the message gives the one that would be listed later.
+- A tuned card has two lines for each movable lamp, under its scores and its map. The cards in its row grow with it. All the maps share one scale, which fits the tuned places too.
 - An arrangement may have no lamps, and may be the one that's recommended.
 - An existing sheet is replaced. Scores are printed only once the sheet has been saved.

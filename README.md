@@ -3,7 +3,7 @@
 Try out your lamp positions before the dive. Describe a subject, the water and some lamp
 arrangements, and this command photographs each one, saves a contact sheet, and recommends the
 arrangement with the best subject contrast. The sheet also shows how the subject's colors fade with
-depth and with distance.
+depth and with distance. Give a lamp a reach, and the command looks for a better place for it too.
 
     stet build
     tmp/main examples/reef-fish.json tmp/sheet.svg
@@ -66,6 +66,7 @@ as in CSS. The camera looks at the subject's center, and zooms to fit it.
 | | `aim` | a point from the subject's center, which is the aim if this is left out |
 | | `beam` | degrees from edge to edge: 1 to 180, and 90 if left out |
 | | `filter` | optional: the color of a gel over the lamp |
+| | `reach` | optional: how far from the camera it may be moved, which makes it movable |
 
 A plan is refused if a lamp is higher above the camera than the dive is deep, even a lamp of 0 lumens.
 A lamp may be right at the surface.
@@ -73,6 +74,40 @@ A lamp may be right at the surface.
 Two names are refused if they differ only in case, in invisible characters such as a zero-width space
 or a soft hyphen, or in the kind or number of spaces in a run. Look-alike letters from different
 alphabets, such as a Latin and a Cyrillic "a", still count as different. Names are printed as written.
+A name of nothing but invisible characters and spaces is refused as blank.
+
+## Finding better places
+
+Add `"reach": 0.75` to both lamps of the sample's "Two arms, aimed in". A row and a card named
+"Two arms, aimed in (tuned)" then follow it, with a contrast of 89.4 against its 71.2, and compete for
+the recommendation. The new places are on that card, and are printed after the table:
+
+    Two arms, aimed in (tuned):
+      lamps[0]: "at": [-0.35, -0.10, 0.65], "aim": [-0.40, 0.00, 0.00]
+      lamps[1]: "at": [0.35, 0.10, 0.65], "aim": [0.35, 0.20, 0.00]
+
+Type those into your arrangement, and it gets the tuned row's scores. Lamps without a reach never
+move. A movable lamp's place is allowed if it's:
+
+- no farther from the camera than its reach;
+- not above the surface;
+- at least 10 cm from the camera, and from every other lamp in its arrangement;
+- out of the picture. If it's ahead of the camera, it's at least 5 cm left of, right of, above or
+  below the rectangle that the camera sees at that distance ahead.
+
+A place exactly at a limit is allowed. A plan is refused if a movable lamp doesn't start in an allowed
+place, if its `at` or `aim` isn't in whole centimeters, or if a tuned name reads the same as another.
+
+A move shifts one lamp's `at` left, right, down, up, back or forward, or its `aim` left, right, down
+or up. Tuning makes the move that gives the highest contrast, of those that leave the plan valid, and
+a tie goes to the earlier lamp and then the earlier move. The step is 20 cm until no move helps, and
+then 10, 5 and 2 cm. It stops there, so **a different start may find a better place.**
+
+Moves are judged by the contrast that would be printed at width 60, so the advice is the same at any
+width, and the subject has to show at 60. At another width, the tuned row can score below yours.
+
+With the sample's fish on four cores, tuning takes about 4 seconds for two movable lamps in an
+arrangement, 20 for four, and a minute for six.
 
 ## The scores
 
@@ -122,6 +157,16 @@ is only tested.
   most 1e30 nits. That the optics give such light is only tested, as are the scores' formulas.
 - **Lamps stay under water.** No arrangement is scored that has a lamp higher above the camera than
   the dive is deep. That a lamp right at the surface is accepted is only tested.
+- **Allowed places.** Every movable lamp that's scored, tuned or not, is in an allowed place and in
+  whole centimeters, with a nanometer's slack on the reach, the 10 cm and the 5 cm. The check on
+  places refuses no others. That the rectangle it uses is the one that the camera sees is only tested.
+- **Tuning does no harm.** Your arrangements are listed as written, and just those with a movable
+  lamp are each followed by a tuned one. Its lamps come from the dive and that arrangement alone,
+  and differ from yours only in the movable ones' `at` and `aim`. At width 60, its contrast is at
+  least yours. Any row's scores depend only on the dive, the width and its own lamps, so tuning
+  changes no other row's, and the same lamps score the same if you put them there yourself. That
+  the printed places are those lamps', and read back as the same numbers, is only tested. So are
+  which moves are made, where tuning stops, the tuned name and the figures on the card.
 - **One study.** An arrangement's picture is developed from the very exposure that was scored. The
   table that's printed and the sheet that's saved are made from the same results, and the table is
   printed only once the sheet has been saved. Developing a picture and drawing the sheet are only
