@@ -5,7 +5,7 @@ import ./scene { Scene }
 import ./scores { Percent, Scores, too_sparse }
 
 // Moves are judged at this width whatever the pictures' is, so that the advice is always the same.
-pub const judging_width = 60
+const judging_width = 60
 
 // In centimeters.
 const steps = [20, 10, 5, 2]
@@ -123,7 +123,7 @@ spec fn Tuner.is_sound(self, trial: Trial, given: [Lamp]) -> Bool {
 }
 
 // Nothing has changed but the places and the aims of lamps that have a reach.
-pub spec fn are_only_moved(before: [Lamp], after: [Lamp]) -> Bool {
+spec fn are_only_moved(before: [Lamp], after: [Lamp]) -> Bool {
   after.size == before.size and every index, lamp in before {
     identical(
       after[index],
@@ -136,6 +136,6 @@ pub spec fn are_only_moved(before: [Lamp], after: [Lamp]) -> Bool {
   }
 }
 
-pub spec fn contrast_in(scene: Scene, lamps: [Lamp]) -> Percent? {
+spec fn contrast_in(scene: Scene, lamps: [Lamp]) -> Percent? {
   Scores.of(scene.expose(scene.beams_from(lamps)))?.contrast
 }
