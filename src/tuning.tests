@@ -1,4 +1,3 @@
-import arrays
 import ./helpers { ball, night_dive }
 import ./plan { Blob }
 
@@ -13,7 +12,8 @@ fn quick_tuner(given: Dive = dive) -> Tuner { Tuner { ..Tuner(given), scene: Sce
 data Pose { figures: [Int; 6], reach: Int }
 
 fn Pose.lamp(self) -> Lamp {
-  [x, y, z, aim_x, aim_y, aim_z] = arrays.map(@figures, figure => F64(figure) / 100)
+  [x, y, z, aim_x, aim_y, aim_z] =
+    @figures.map(figure => F64(figure) / 100) else panic("there are six")
   reach = F64(@reach) / 100
   Lamp { at: [x, y, z], aim: [aim_x, aim_y, aim_z], lumens: 2000, beam: 60, reach }
 }
