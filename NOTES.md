@@ -15,9 +15,11 @@ None.
 7. A subject that sends no light of its own to the camera keeps 0.0% of its color.
 8. No arrangement with a lamp above the surface is ever scored.
 9. Each picture shows its arrangement's whole name.
-10. A tuned lamp is always in an allowed place.
+10. A tuned lamp is always in an allowed place, and so is its twin.
 11. If I type the printed places into my arrangement, it gets exactly the tuned row's scores.
 12. At width 60, tuning never lowers contrast. At any width, it changes no other row's scores.
+13. A mirrored lamp gets exactly the scores of the same two lamps written out.
+14. After tuning, a lamp and its twin are still exact mirror images.
 
 ## Other rules that a user would notice
 - A score is rounded to one decimal place before it's compared, so scores that print alike are a tie.
@@ -37,6 +39,9 @@ None.
 - The viewer picks the font, so letters' widths are estimated on the wide side, and a line may break earlier than it had to. A viewer draws a run of plain spaces as one. A great pile of accents on one letter can reach out of its line.
 - A movable lamp's place may miss its reach, the 10 cm or the 5 cm by a nanometer, so that rounding can't refuse one that's exactly at the limit. The surface and whole centimeters are exact, so 0.30000000000000004 is refused.
 - A move doesn't count if it would aim a lamp at its own place, or take its aim past 1000 m.
+- A message calls a twin "the twin of lamps[1]", after the lamp that I wrote.
+- A mirrored lamp with no reach may be straight above or below the camera. Its twin is then in the same place, and both shine.
+- A move may take a mirrored lamp across to the other side, and its twin then crosses too.
 - When a tuned name reads the same as another, the message gives the one that would be listed later.
 - A tuned card has two lines for each movable lamp, under its scores and its map. The cards in its row grow with it. All the maps share one scale, which fits the tuned places too.
 - An arrangement may have no lamps, and may be the one that's recommended.
