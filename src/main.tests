@@ -660,3 +660,96 @@ test "the printed places, typed back in, get the tuned row's scores" with scenar
     expect second.lines()[1].trim_prefix("Arm").trim() == tuned
   })
 }
+
+// A lopsided fish, so that a lamp and its twin light it differently.
+fn lopsided_plan(arrangements: Str, daylight: Int = 0, depth: F64 = 12) -> Text {
+  """
+    \{
+      "dive": \{
+        "depth": {depth}, "murkiness": 3, "distance": 1, "daylight": {daylight},
+        "blobs": [
+          \{ "at": [-0.04, 0, 0], "radii": [0.13, 0.09, 0.05], "color": "#ff8040" },
+          \{ "at": [0.12, 0.03, 0], "radii": [0.06, 0.03, 0.02], "tilt": 30, "color": "#e0e040" }
+        ]
+      },
+      "arrangements": [{arrangements}]
+    }
+    """
+}
+
+test "a mirrored lamp ties with the two written out" with scenarios {
+  alike = `"lumens": 2000, "beam": 60, "filter": "#ffd0b0"`
+  left = """
+    "at": [-0.45, 0.15, 0.1], "aim": [-0.15, 0.05, 0.02], {alike}
+    """
+
+  arrangements = """
+    \{ "name": "Left only", "lamps": [\{ {left} }] },
+    \{ "name": "Mirrored", "lamps": [\{ {left}, "mirror": true }] },
+    \{ "name": "Written out", "lamps": [
+      \{ {left} },
+      \{ "at": [0.45, 0.15, 0.1], "aim": [0.15, 0.05, 0.02], {alike} }
+    ] }
+    """
+
+  expected = """
+    Arrangement  Contrast  Color kept  Haze
+    Left only        92.6       95.2%  4.3%
+    Mirrored         93.4       96.1%  4.2%
+    Written out      93.4       96.1%  4.2%
+
+    Recommended: Mirrored (contrast 93.4)
+
+    """
+
+  expect_scores(lopsided_plan(arrangements), expected)
+}
+
+test "only a lamp whose mirror is true has a twin, and several may" with scenarios {
+  arrangements = """
+    \{ "name": "Left out", "lamps": [\{ "at": [0.4, 0.1, 0], "lumens": 2000 }] },
+    \{ "name": "False", "lamps": [\{ "at": [0.4, 0.1, 0], "lumens": 2000, "mirror": false }] },
+    \{ "name": "True", "lamps": [\{ "at": [0.4, 0.1, 0], "lumens": 2000, "mirror": true }] },
+    \{ "name": "Two pairs and a top light", "lamps": [
+      \{ "at": [0.4, 0.1, 0], "lumens": 2000, "mirror": true },
+      \{ "at": [0, 0.5, 0.3], "lumens": 2000, "beam": 40 },
+      \{ "at": [-0.6, -0.2, 0.2], "lumens": 2000, "aim": [-0.1, 0, 0], "mirror": true }
+    ] }
+    """
+
+  expected = """
+    Arrangement                Contrast  Color kept   Haze
+    Left out                       58.6       51.5%  21.8%
+    False                          58.6       51.5%  21.8%
+    True                           62.3       58.6%  20.7%
+    Two pairs and a top light      78.4       78.1%  10.9%
+
+    Recommended: Two pairs and a top light (contrast 78.4)
+
+    """
+
+  expect_scores(lopsided_plan(arrangements, daylight: 20_000), expected)
+}
+
+test "a mirror that isn't true or false is refused" with scenarios {
+  arrangement = """
+    \{ "name": "Two arms", "lamps": [\{ "at": [-0.4, 0.1, 0], "lumens": 2000, "mirror": "yes" }] }
+    """
+
+  expect_refused(
+    lopsided_plan(arrangement),
+    `"arrangements[0].lamps[0].mirror": must be true or false`,
+  )
+}
+
+test "a lamp above the surface is numbered among the written lamps alone" with scenarios {
+  arrangement = """
+    \{ "name": "Shallow", "lamps": [
+      \{ "at": [-0.4, 0.1, 0], "lumens": 2000, "mirror": true },
+      \{ "at": [0, 0.6, 0], "lumens": 2000 }
+    ] }
+    """
+
+  message = `lamps[1] of "Shallow" is above the surface`
+  expect_refused(lopsided_plan(arrangement, depth: 0.5), message)
+}

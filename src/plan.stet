@@ -52,12 +52,41 @@ pub data Lamp {
   beam: BeamAngle = 90,  // from edge to edge
   filter: Paint = colors.rgb(255, 255, 255),
   reach: Length? = none,  // how far from the camera it may be moved
+  mirror: Bool = false,   // whether it has a twin on the other side
 }
 
 pub Plan is Json
 pub Lamp is Json { null_is_none = false }
 
 pub fn Lamp.is_movable(self) -> Bool { @reach is not none }
+
+// All the lamps that shine, with each mirrored one written out as itself and then its twin.
+pub fn with_twins(lamps: [Lamp]) -> List<Lamp> {
+  var all = List<Lamp>()
+  for lamp in lamps {
+    single = Lamp { ..lamp, mirror: false }
+    all.push(single)
+    if lamp.mirror {
+      all.push(Lamp { ..single, at: flipped(lamp.at), aim: flipped(lamp.aim) })
+    }
+  }
+
+  all
+}
+
+// Subtracting leaves a 0 as it would be typed, where negating would make it -0.
+fn flipped(point: [Offset; 3]) -> [Offset; 3] { [0 - point[0], point[1], point[2]] }
+
+// What a message calls the lamp at this position in `with_twins`. Only written lamps are numbered.
+pub fn Arrangement.label_of(self, position: Int) -> Text {
+  var labels = List<Text>()
+  for index, lamp in @lamps {
+    labels.push("lamps[{index}]")
+    if lamp.mirror { labels.push("the twin of lamps[{index}]") }
+  }
+
+  labels[position]
+}
 
 // The name of its tuned arrangement, or none if it has no lamp to move.
 pub fn Arrangement.tuned_name(self) -> Name? {

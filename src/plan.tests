@@ -48,6 +48,29 @@ test "a reach is a length like any other, and makes its lamp movable" {
     == problem_with(`"beam": 60`, `"beam": null`).replace("beam", "reach")
 }
 
+test "mirror is true or false, and false is the same as leaving it out" {
+  expect parse(sample.replace(`"beam"`, `"mirror": true, "beam"`)).arrangements[0].lamps[0].mirror
+  expect parse(sample.replace(`"beam"`, `"mirror": false, "beam"`)) == parse(sample)
+
+  other = each(`"yes"`, `"true"`, `""`, "1", "0", "[true]", `{}`)
+  expect problem_with(`"beam": 60`, `"mirror": ` + other)
+    == `"arrangements[0].lamps[0].mirror": must be true or false`
+  expect problem_with(`"beam": 60`, `"mirror": null`)
+    == `"arrangements[0].lamps[0].mirror": is null`
+}
+
+test "a twin comes right after its lamp, with left and right swapped, and has no number" {
+  pink = colors.rgb(255, 200, 200)
+  left = Lamp { at: [-0.4, 0.1, 0.2], aim: [0.3, -0.5, 0.6], lumens: 7, beam: 30, filter: pink }
+  right = Lamp { ..left, at: [0.4, 0.1, 0.2], aim: [-0.3, -0.5, 0.6] }
+  top = Lamp { at: [0.1, 1, 0], lumens: 1 }
+  lamps: List<Lamp> = [Lamp { ..left, mirror: true }, top, Lamp { ..right, mirror: true }]
+  expect with_twins(lamps) == [left, right, top, right, left]
+  expect with_twins([]).is_empty()
+  expect List.filled_by(5, position => Arrangement { name: "Arms", lamps }.label_of(position))
+    == ["lamps[0]", "the twin of lamps[0]", "lamps[1]", "lamps[2]", "the twin of lamps[2]"]
+}
+
 test "a name has to tell its arrangement from the others" {
   expect problem_with("None", "left ") == `two arrangements are named "left "`
   expect problem_with("None", each(" ", `a\nb`))

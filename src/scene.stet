@@ -4,7 +4,7 @@ import ./camera { Camera, Width }
 import ./exposure { Exposure, Pixel }
 import ./haze
 import ./lighting { Beam, light_from }
-import ./plan { Arrangement, Dive, Lamp, Problem }
+import ./plan { Arrangement, Dive, Lamp, Problem, with_twins }
 import ./space { Ray, point }
 import ./specks { Speck, drifting_in }
 import ./spectrum { Rgb, Spectrum, dark }
@@ -55,9 +55,10 @@ pub fn Scene.in_air(dive: Dive, width: Width) -> Scene {
 }
 
 pub fn Scene.beams_of(self, arrangement: Arrangement) -> List<Beam> {
-  // No lamp is left out, added or moved.
+  // No lamp or twin is left out, added or moved.
+  spec shining = with_twins(arrangement.lamps)
   claim if succeeds {
-    result.size == arrangement.lamps.size and every index, lamp in arrangement.lamps {
+    result.size == shining.size and every index, lamp in shining {
       Beam.of(lamp, @camera.place) is some(beam) and identical(result[index], beam)
     }
   }
@@ -65,9 +66,10 @@ pub fn Scene.beams_of(self, arrangement: Arrangement) -> List<Beam> {
   claim if succeeds { identical(result, @beams_from(arrangement.lamps)) }
 
   var beams = List<Beam>()
-  for index, lamp in arrangement.lamps {
-    beam = Beam.of(lamp, @camera.place)
-      else fail Problem { message: "lamps[{index}] of \"{arrangement.name}\" is aimed at itself" }
+  for index, lamp in with_twins(arrangement.lamps) {
+    beam = Beam.of(lamp, @camera.place) else fail Problem {
+      message: "{arrangement.label_of(index)} of \"{arrangement.name}\" is aimed at itself",
+    }
 
     beams.push(beam)
   }
@@ -76,7 +78,7 @@ pub fn Scene.beams_of(self, arrangement: Arrangement) -> List<Beam> {
 }
 
 pub spec fn Scene.beams_from(self, lamps: [Lamp]) -> [Beam] {
-  lamps.filter_map(lamp => Beam.of(lamp, @camera.place))
+  with_twins(lamps).filter_map(lamp => Beam.of(lamp, @camera.place))
 }
 
 pub fn Scene.expose(self, beams: [Beam]) -> Exposure {

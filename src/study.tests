@@ -199,3 +199,37 @@ test "a movable lamp that's above the surface or aimed at itself is refused unde
 
   expect study_of([inward]) fails Problem { message: `lamps[0] of "Inward" is aimed at itself` }
 }
+
+test "a mirrored lamp gets the scores and the picture of the two written out" (
+  at: [i8; 3],
+  aim: [i8; 3],
+  gel: [u8; 3],
+  beam: BeamAngle,
+) {
+  [x, y, z] = at
+  [aim_x, aim_y, aim_z] = aim
+  [lamp, twin] = [1, -1].map(side => Lamp {
+    at: [F64(side * Int(x)) / 100, F64(y) / 100, F64(z) / 200],
+    aim: [F64(side * Int(aim_x)) / 500, F64(aim_y) / 500, F64(aim_z) / 500],
+    lumens: 2000,
+    beam,
+    filter: color_of(gel),
+  }) else panic("there are two")
+
+  fill = Lamp { at: [0.1, 0.3, 0], lumens: 300, beam: 20 }
+  arrangements: List<Arrangement> = [
+    Arrangement { name: "Mirrored", lamps: [Lamp { ..lamp, mirror: true }, fill] },
+    Arrangement { name: "Written out", lamps: [lamp, twin, fill] },
+  ]
+
+  shots = study_of(arrangements, Dive { ..night_dive(), murkiness: 0.5 }).shots
+  expect shots[0].scores == shots[1].scores and shots[0].picture == shots[1].picture
+}
+
+test "a lamp that's aimed at itself is numbered among the written lamps alone" {
+  pair = Lamp { at: [-0.4, 0.1, 0], lumens: 1, mirror: true }
+  inward = Lamp { at: [0.1, 0, 0], aim: [0.1, 0, -1.5], lumens: 1, mirror: each(false, true) }
+  expect study_of([Arrangement { name: "Inward", lamps: [pair, pair, inward] }]) fails Problem {
+    message: `lamps[2] of "Inward" is aimed at itself`,
+  }
+}
