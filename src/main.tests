@@ -753,3 +753,25 @@ test "a lamp above the surface is numbered among the written lamps alone" with s
   message = `lamps[1] of "Shallow" is above the surface`
   expect_refused(lopsided_plan(arrangement, depth: 0.5), message)
 }
+
+test "a mirrored lamp's sheet is that of the two written out, byte for byte" with scenarios {
+  // The last is aimed backward from the middle, where the sign of a zero would turn its wedge.
+  (lamp, twin) = each<(Text, Text)>(
+    (`"at": [-0.9, 0.1, 0.2]`, `"at": [0.9, 0.1, 0.2]`),
+    (`"at": [0.3, 0, 0], "aim": [-0.1, 0.2, 0.3]`, `"at": [-0.3, 0, 0], "aim": [0.1, 0.2, 0.3]`),
+    (`"at": [0, 0.3, 0]`, `"at": [0, 0.3, 0]`),
+    (`"at": [-0.0, 0, 2]`, `"at": [0, 0, 2]`),
+  )
+
+  alike = `"lumens": 2000, "beam": 50, "filter": "pink"`
+  fill = `{ "at": [0.1, 0.2, 0], "lumens": 300 }`
+  mirrored = "\{ {lamp}, {alike}, \"mirror\": true }, {fill}"
+  written_out = "\{ {lamp}, {alike} }, \{ {twin}, {alike} }, {fill}"
+  with_tool(() => {
+    write_file("one.json", lopsided_plan("\{ \"name\": \"Arms\", \"lamps\": [{mirrored}] }"))
+    write_file("two.json", lopsided_plan("\{ \"name\": \"Arms\", \"lamps\": [{written_out}] }"))
+    printed = run_command("one.json one.svg --width 18")
+    expect printed.exit_code == 0 and printed == run_command("two.json two.svg --width 18")
+    expect read_file("one.svg") == read_file("two.svg")
+  })
+}
