@@ -1,6 +1,6 @@
 // Where a movable lamp is allowed to be.
 import ./camera { Camera }
-import ./plan { Arrangement, Lamp, Offset, Problem, rounding_slack }
+import ./plan { Arrangement, Lamp, Offset, Problem, rounding_slack, with_twins }
 import ./space { Vec3, point }
 import ./water { Depth }
 
@@ -20,9 +20,10 @@ type Fault =
   | near_lamp(Int)
   | in_picture
 
-// Each movable lamp is in an allowed place, in whole centimeters.
+// Each movable lamp, and any twin of one, is in an allowed place, in whole centimeters.
 pub spec fn Limits.allow(self, lamps: [Lamp]) -> Bool {
-  every index in 0..lamps.size { @allow_one(lamps, index) }
+  shining = with_twins(lamps)
+  every index in 0..shining.size { @allow_one(shining, index) }
 }
 
 // The rules in their owner's terms, with a nanometer for rounding.
@@ -51,9 +52,11 @@ spec fn has_two_decimals(offsets: [Offset; 3]) -> Bool {
 pub fn Limits.check(self, arrangement: Arrangement) {
   claim succeeds == @allow(arrangement.lamps)
 
-  for index in 0..arrangement.lamps.size {
-    fault = @fault_of(arrangement.lamps, index) else continue
-    fail Problem { message: "lamps[{index}] of \"{arrangement.name}\" {fault.description()}" }
+  lamps = with_twins(arrangement.lamps)
+  for index in 0..lamps.size {
+    fault = @fault_of(lamps, index) else continue
+    label = arrangement.label_of(index)
+    fail Problem { message: "{label} of \"{arrangement.name}\" {fault.description(arrangement)}" }
   }
 }
 
@@ -99,13 +102,13 @@ pub fn shifted(offset: Offset, centimeters: Int) -> F64 {
   ((100 * offset).round() + F64(centimeters)) / 100
 }
 
-fn Fault.description(self) -> Text {
+fn Fault.description(self, arrangement: Arrangement) -> Text {
   match self {
     :between_centimeters => "has a reach, so its at and aim have to be in whole centimeters"
     :beyond_reach => "is farther from the camera than its reach"
     :above_surface => "is above the surface"
     :near_camera => "has to be at least 10 cm from the camera"
-    :near_lamp(other) => "has to be at least 10 cm from lamps[{other}]"
+    :near_lamp(other) => "has to be at least 10 cm from {arrangement.label_of(other)}"
     :in_picture => "has to be at least 5 cm out of the picture"
   }
 }

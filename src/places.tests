@@ -53,6 +53,30 @@ test "a lamp without a reach has no limits, but a movable one has to keep clear 
     == `lamps[0] of "Arm" has to be at least 10 cm from lamps[1]`
 }
 
+fn mirrored(lamp: Lamp) -> Lamp { Lamp { ..lamp, mirror: true } }
+
+test "a twin counts as a lamp for the 10 cm, and is named after the lamp that was written" {
+  fixed = Lamp { at: [0.5, 0, 0], lumens: 1 }
+  near_twin = movable([-0.41, 0, 0])
+  (lamps, one, other) = each<(List<Lamp>, Text, Text)>(
+    ([mirrored(movable([-0.04, 0.3, 0]))], "lamps[0]", "the twin of lamps[0]"),
+    ([mirrored(movable([0, 0.3, 0]))], "lamps[0]", "the twin of lamps[0]"),
+    ([mirrored(fixed), near_twin], "lamps[1]", "the twin of lamps[0]"),
+    ([mirrored(near_twin), fixed], "the twin of lamps[0]", "lamps[1]"),
+    ([mirrored(fixed), movable([0, 1, 0]), movable([0, 1.09, 0])], "lamps[1]", "lamps[2]"),
+  )
+
+  expect problem_with(lamps) == "{one} of \"Arm\" has to be at least 10 cm from {other}"
+}
+
+test "a twin may be exactly 10 cm from a lamp, or nearer if neither can move" {
+  expect problem_with([mirrored(movable([0.05, 0.3, 0]))]) == "nothing"
+  expect problem_with([mirrored(movable([-0.4, 0, 0])), movable([0.5, 0, 0])]) == "nothing"
+
+  overhead = Lamp { at: [0, 0.3, 0], lumens: 1 }
+  expect problem_with([mirrored(overhead), overhead, movable([0.5, 0, 0])]) == "nothing"
+}
+
 test "each part of a movable lamp's at and aim has to be in whole centimeters" {
   var lamp = movable([1, 1, 0])
   (axis, offset) = (each(0..3), each(0.305, -0.3001, 0.30000000000000004, 1e-300))

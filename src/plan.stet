@@ -61,6 +61,7 @@ pub Lamp is Json { null_is_none = false }
 pub fn Lamp.is_movable(self) -> Bool { @reach is not none }
 
 // All the lamps that shine, with each mirrored one written out as itself and then its twin.
+// A twin keeps its lamp's reach, since the same places are allowed to it.
 pub fn with_twins(lamps: [Lamp]) -> List<Lamp> {
   var all = List<Lamp>()
   for lamp in lamps {

@@ -9,13 +9,27 @@ fn arm(lamps: List<Lamp>) -> Arrangement { Arrangement { name: "Arm", lamps } }
 fn quick_tuner(given: Dive = dive) -> Tuner { Tuner { ..Tuner(given), scene: Scene(given, 12) } }
 
 // A movable lamp's `at` and then its `aim`, in centimeters.
-data Pose { figures: [Int; 6], reach: Int }
+data Pose { figures: [Int; 6], reach: Int, mirror: Bool = false }
 
 fn Pose.lamp(self) -> Lamp {
   [x, y, z, aim_x, aim_y, aim_z] =
     @figures.map(figure => F64(figure) / 100) else panic("there are six")
   reach = F64(@reach) / 100
-  Lamp { at: [x, y, z], aim: [aim_x, aim_y, aim_z], lumens: 2000, beam: 60, reach }
+  Lamp { at: [x, y, z], aim: [aim_x, aim_y, aim_z], lumens: 2000, beam: 60, reach, mirror: @mirror }
+}
+
+// Each pair as its owner would type it, with the signs flipped by hand.
+fn written_out(poses: [Pose]) -> List<Pose> {
+  var singles = List<Pose>()
+  for pose in poses {
+    [x, y, z, aim_x, aim_y, aim_z] = pose.figures
+    singles.push(Pose { figures: pose.figures, reach: pose.reach })
+    if pose.mirror {
+      singles.push(Pose { figures: [-x, y, z, -aim_x, aim_y, aim_z], reach: pose.reach })
+    }
+  }
+
+  singles
 }
 
 const fill = Lamp { at: [0.1, 0.2, 0], lumens: 300 }
@@ -38,6 +52,14 @@ fn is_allowed_by_hand(poses: [Pose], index: Int, depth: Int) -> Bool {
     and (z <= 0 or 10 * x.abs() >= 3 * z + 50 or 10 * y.abs() >= 2 * z + 50)
 }
 
+fn are_allowed_by_hand(poses: [Pose], depth: Int) -> Bool {
+  for index in 0..poses.size {
+    if not is_allowed_by_hand(poses, index, depth) { return false }
+  }
+
+  true
+}
+
 fn contrast_by_hand(scene: Scene, lamps: List<Lamp>) -> Percent {
   Scores.of(scene.expose(scene.beams_of(arm(lamps))))?.contrast else panic("the ball is in view")
 }
@@ -53,12 +75,12 @@ fn tuned_by_hand(scene: Scene, take poses: List<Pose>, depth: Int) -> List<Pose>
           for change in [-step, step] {
             var choice = poses
             choice[index].figures[figure] += change
-            if is_allowed_by_hand(choice, index, depth) { choices.push(choice) }
+            if are_allowed_by_hand(written_out(choice), depth) { choices.push(choice) }
           }
         }
       }
 
-      contrasts = choices.map(choice => contrast_by_hand(scene, lamps_of(choice)))
+      contrasts = choices.map(choice => contrast_by_hand(scene, lamps_of(written_out(choice))))
       highest = contrasts.max() else panic("it can stay put")
       if highest == contrasts[0] { break }
       poses = choices[contrasts.find(highest) else panic("it's one of them")]
@@ -79,6 +101,40 @@ test "tuning ends where the rules do when they're followed by hand" {
   expected = tuned_by_hand(tuner.scene, start, depth)
   expect expected != start
   expect tuner.tune(arm(lamps_of(start))) == lamps_of(expected)
+}
+
+test "a pair is tuned as one lamp, and ends where the rules do when they're followed by hand" {
+  set_time_limit(120s)
+
+  // At first, the left lamp can't go 20 cm up, as its twin would meet the fill. The last pair can't
+  // go 10 cm right, onto its own twin.
+  start = each<List<Pose>>(
+    [Pose { figures: [-12, 0, 0, 0, 0, 0], reach: 24, mirror: true }],
+    [
+      Pose { figures: [20, -5, 3, 7, -9, 11], reach: 45, mirror: true },
+      Pose { figures: [-30, -5, 3, 0, 0, 0], reach: 40 },
+    ],
+    [
+      Pose { figures: [30, 0, 0, 0, 0, 0], reach: 30, mirror: true },
+      Pose { figures: [-10, -15, 0, 0, 0, 0], reach: 30, mirror: true },
+    ],
+  )
+
+  tuner = quick_tuner()
+  expected = tuned_by_hand(tuner.scene, start, 1000)
+  expect expected != start
+  expect tuner.tune(arm(lamps_of(start))) == lamps_of(expected)
+}
+
+test "a pair isn't moved to its best place if a lamp is where its twin would be" {
+  tuner = quick_tuner()
+  pair = Lamp { at: [-0.15, 0, 0], lumens: 2000, beam: 30, reach: 0.4, mirror: true }
+  [x, y, z] = tuner.tune(arm([pair]))[0].at
+
+  // It's switched off, so it changes no score.
+  in_the_way = Lamp { at: [-x, y, z], lumens: 0, beam: 1 }
+  [other_x, other_y, other_z] = tuner.tune(arm([pair, in_the_way]))[0].at
+  expect (other_x - x).hypot(other_y - y).hypot(other_z - z) >= 0.1 - 1e-9
 }
 
 test "a move shifts the place or the aim, and never both" {
