@@ -775,3 +775,73 @@ test "a mirrored lamp's sheet is that of the two written out, byte for byte" wit
     expect read_file("one.svg") == read_file("two.svg")
   })
 }
+
+test "a pair is tuned as one, and only the written lamp's place is printed" with scenarios {
+  arrangement = """
+    \{ "name": "Two arms", "lamps": [
+      \{ "at": [-0.4, 0.1, 0], "lumens": 2000, "aim": [-0.2, 0, 0], "reach": 0.5, "mirror": true }
+    ] }
+    """
+
+  expected = """
+    Arrangement       Contrast  Color kept   Haze
+    Two arms              85.8       84.3%  10.9%
+    Two arms (tuned)      95.2       90.6%   1.8%
+
+    Two arms (tuned):
+      lamps[0]: "at": [-0.45, 0.10, 0.05], "aim": [-0.60, 0.15, 0.00]
+
+    Recommended: Two arms (tuned) (contrast 95.2)
+
+    """
+
+  expect_scores(lopsided_plan(arrangement), expected)
+}
+
+test "a tuned lamp that follows a pair keeps its written number" with scenarios {
+  arrangement = """
+    \{ "name": "Pair and key", "lamps": [
+      \{ "at": [0.6, -0.3, 0], "lumens": 2000, "beam": 50, "mirror": true },
+      \{ "at": [0, 0.3, 0.2], "lumens": 2000, "aim": [0, 0.2, 0], "reach": 0.4 }
+    ] }
+    """
+
+  expected = """
+    Arrangement           Contrast  Color kept  Haze
+    Pair and key              90.4       87.1%  6.6%
+    Pair and key (tuned)      92.3       88.2%  5.0%
+
+    Pair and key (tuned):
+      lamps[1]: "at": [-0.05, 0.30, 0.25], "aim": [-0.20, 0.40, 0.00]
+
+    Recommended: Pair and key (tuned) (contrast 92.3)
+
+    """
+
+  expect_scores(lopsided_plan(arrangement), expected)
+}
+
+test "a pair that's written on the right is printed on the right" with scenarios {
+  arrangement = """
+    \{ "name": "Right arm", "lamps": [
+      \{
+        "at": [0.4, 0, 0.2], "lumens": 2000, "aim": [0.2, 0, 0], "beam": 70,
+        "reach": 0.45, "mirror": true
+      }
+    ] }
+    """
+
+  expected = """
+    Arrangement        Contrast  Color kept   Haze
+    Right arm              72.7       71.9%  13.2%
+    Right arm (tuned)      80.9       80.9%   9.0%
+
+    Right arm (tuned):
+      lamps[0]: "at": [0.20, 0.00, 0.40], "aim": [0.20, 0.00, 0.00]
+
+    Recommended: Right arm (tuned) (contrast 80.9)
+
+    """
+
+  expect_scores(lopsided_plan(arrangement, daylight: 20_000), expected, 90)
+}

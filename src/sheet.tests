@@ -291,3 +291,26 @@ test "a tuned card has the printed figures under its scores and its map, which s
   expect bulbs[1] == marks_of(drawn.text()).filter(mark => mark.is_a("circle")).map(it => it.tag)
   expect bulbs[1] != bulbs[0]
 }
+
+test "a tuned pair's card has figures for the written lamp, and a map with both as mirror images" {
+  pair = Lamp { at: [-0.1, 0, 0], lumens: 1000, beam: 10, reach: 0.25, mirror: true }
+  study = Study(Plan { dive, arrangements: [Arrangement { name: "Arms", lamps: [pair] }] }, 12)
+  [start, tuned] = cards_of(of(dive, study, [], [])) else panic("it's tuned")
+  [at, aim] = tuned.texts()[3..].filter(text => text != "RECOMMENDED") else panic("it has 2 lines")
+  expect report.of(study).contains(":\n  {at} {aim}\n\n") and at.starts_with("lamps[0]: ")
+
+  found = Lamp { ..study.shots[1].arrangement.lamps[0], mirror: false }
+  var twin = found
+  twin.at[0] = -found.at[0]
+  twin.aim[0] = -found.aim[0]
+  drawn = LampMap(dive.distance, [
+    Arrangement { name: "Start", lamps: [Lamp { ..pair, mirror: false }] },
+    Arrangement { name: "Written out", lamps: [found, twin] },
+  ]).draw([found, twin])
+
+  for shape in ["circle", "path"] {
+    shown = tuned.all(shape).map(mark => mark.tag)
+    expect shown == marks_of(drawn.text()).filter(mark => mark.is_a(shape)).map(mark => mark.tag)
+    expect shown.size == 2 and shown != start.all(shape).map(mark => mark.tag)
+  }
+}

@@ -53,4 +53,14 @@ for lamp, line in zip(lamps, first[5:7]):
     lamp.update(json.loads("{" + line.split(": ", 1)[1] + "}"))
 
 assert printed_for(lamps)[1].split()[-3:] == first[2].split()[-3:]
+
+# The same for a mirrored lamp, which is also typed back in as two lamps.
+pair = {"at": [-0.1, 0, 0], "lumens": 1e9, "reach": 1000, "mirror": True}
+first = printed_for([pair])
+assert first[-1].startswith("Recommended: Arms (tuned) ") and len(first) == 8, first
+pair.update(json.loads("{" + first[5].split(": ", 1)[1] + "}"))
+lamp = {"at": pair["at"], "aim": pair["aim"], "lumens": 1e9}
+twin = lamp | {field: [-lamp[field][0], *lamp[field][1:]] for field in ("at", "aim")}
+for lamps in [pair], [lamp, twin]:
+    assert printed_for(lamps)[1].split()[-3:] == first[2].split()[-3:]
 CHECK
