@@ -1,6 +1,6 @@
 // Where a movable lamp is allowed to be.
 import ./camera { Camera }
-import ./plan { Arrangement, Lamp, Offset, Problem, rounding_slack, with_twins }
+import ./plan { Arrangement, Lamp, Offset, Problem, rounding_slack, with_twins, written_out }
 import ./space { Vec3, point }
 import ./water { Depth }
 
@@ -22,7 +22,7 @@ type Fault =
 
 // Each movable lamp, and any twin of one, is in an allowed place, in whole centimeters.
 pub spec fn Limits.allow(self, lamps: [Lamp]) -> Bool {
-  shining = with_twins(lamps)
+  shining = written_out(lamps)
   every index in 0..shining.size { @allow_one(shining, index) }
 }
 

@@ -4,7 +4,7 @@ import ./camera { Camera, Width }
 import ./exposure { Exposure, Pixel }
 import ./haze
 import ./lighting { Beam, light_from }
-import ./plan { Arrangement, Dive, Lamp, Problem, with_twins }
+import ./plan { Arrangement, Dive, Lamp, Problem, with_twins, written_out }
 import ./space { Ray, point }
 import ./specks { Speck, drifting_in }
 import ./spectrum { Rgb, Spectrum, dark }
@@ -56,7 +56,7 @@ pub fn Scene.in_air(dive: Dive, width: Width) -> Scene {
 
 pub fn Scene.beams_of(self, arrangement: Arrangement) -> List<Beam> {
   // No lamp or twin is left out, added or moved.
-  spec shining = with_twins(arrangement.lamps)
+  spec shining = written_out(arrangement.lamps)
   claim if succeeds {
     result.size == shining.size and every index, lamp in shining {
       Beam.of(lamp, @camera.place) is some(beam) and identical(result[index], beam)
@@ -78,7 +78,7 @@ pub fn Scene.beams_of(self, arrangement: Arrangement) -> List<Beam> {
 }
 
 pub spec fn Scene.beams_from(self, lamps: [Lamp]) -> [Beam] {
-  with_twins(lamps).filter_map(lamp => Beam.of(lamp, @camera.place))
+  written_out(lamps).filter_map(lamp => Beam.of(lamp, @camera.place))
 }
 
 pub fn Scene.expose(self, beams: [Beam]) -> Exposure {

@@ -2,7 +2,7 @@
 import ./camera { Width }
 import ./picture { Picture }
 import ./places { Limits }
-import ./plan { Arrangement, Plan, Problem }
+import ./plan { Arrangement, Lamp, Plan, Problem, twin_of, written_out, written_out_joins }
 import ./scene { Scene }
 import ./scores { Scores, first_best, too_sparse }
 import ./tuning { Tuner }
@@ -32,7 +32,7 @@ pub fn Study.new(plan: Plan, width: Width) -> Study {
     Tuner(plan.dive) returns tuner and is_paired(result.shots, tuner)
   }
 
-  // Every movable lamp that's scored is in an allowed place.
+  // Every movable lamp that's scored, and any twin of one, is in an allowed place.
   claim if succeeds {
     Scene(plan.dive, 60) returns scene and every shot in result.shots {
       Limits { camera: scene.camera, depth: plan.dive.depth }.allow(shot.arrangement.lamps)
@@ -42,10 +42,11 @@ pub fn Study.new(plan: Plan, width: Width) -> Study {
   // At width 60, tuning never lowers contrast.
   claim if succeeds and width == 60 { never_falls(result.shots) }
 
-  // No lamp that's scored is higher above the camera than the dive is deep.
+  // No lamp or twin that's scored is higher above the camera than the dive is deep.
   claim if succeeds {
     every shot in result.shots {
-      every lamp in shot.arrangement.lamps { lamp.at[1] <= plan.dive.depth }
+      (every lamp in shot.arrangement.lamps { lamp.at[1] <= plan.dive.depth })
+        and every lamp in written_out(shot.arrangement.lamps) { lamp.at[1] <= plan.dive.depth }
     }
   }
 
@@ -77,17 +78,57 @@ pub fn Study.new(plan: Plan, width: Width) -> Study {
 }
 
 // An arrangement's scores don't depend on its name, on which others are listed, on their order, or
-// on whether its lamps were put there by tuning or by hand.
+// on whether its lamps were put there by tuning, by mirroring or by hand. Nor does its picture.
 pub proof fn only_its_lamps_count(plan: Plan, other: Plan, width: Width) {
   require identical(plan.dive, other.dive)
 
   claim if Study(plan, width) returns first and Study(other, width) returns second {
     every one in first.shots {
       every two in second.shots {
-        if identical(one.arrangement.lamps, two.arrangement.lamps) { one.scores == two.scores }
+        if identical(written_out(one.arrangement.lamps), written_out(two.arrangement.lamps)) {
+          one.scores == two.scores and one.picture == two.picture
+        }
       }
     }
   }
+}
+
+// A mirrored lamp, among any others, gets the scores and the picture of the same two lamps written
+// out.
+pub proof fn a_pair_is_two_lamps(
+  plan: Plan,
+  width: Width,
+  before: [Lamp],
+  lamp: Lamp,
+  after: [Lamp],
+) {
+  require not lamp.mirror
+
+  spec mirrored = before + [Lamp { ..lamp, mirror: true }] + after
+  spec typed = before + [lamp, twin_of(lamp)] + after
+  claim if Study(plan, width) returns study {
+    every one in study.shots {
+      every two in study.shots {
+        if identical(one.arrangement.lamps, mirrored) and identical(two.arrangement.lamps, typed) {
+          one.scores == two.scores and one.picture == two.picture
+        }
+      }
+    }
+  }
+
+  written_out_joins(before + [Lamp { ..lamp, mirror: true }], after)
+  written_out_joins(before + [lamp, twin_of(lamp)], after)
+  prove identical(
+    written_out(before + [Lamp { ..lamp, mirror: true }]),
+    written_out(before) + [lamp, twin_of(lamp)],
+  )
+  prove identical(written_out(before + [lamp]), written_out(before) + [lamp])
+  prove identical(
+    written_out(before + [lamp, twin_of(lamp)]),
+    written_out(before) + [lamp, twin_of(lamp)],
+  )
+  prove identical(written_out(mirrored), written_out(typed))
+  only_its_lamps_count(plan, plan, width)
 }
 
 pub fn Study.best(self) -> read Shot { @shots[@recommended] }

@@ -122,7 +122,8 @@ spec fn Tuner.is_sound(self, trial: Trial, given: [Lamp]) -> Bool {
     and contrast_in(@scene, trial.arrangement.lamps) == trial.contrast
 }
 
-// Nothing has changed but the places and the aims of lamps that have a reach.
+// Nothing has changed but the places and the aims of lamps that have a reach. So a mirrored lamp
+// stays mirrored, and its twin is the mirror image of its new place and aim.
 spec fn are_only_moved(before: [Lamp], after: [Lamp]) -> Bool {
   after.size == before.size and every index, lamp in before {
     identical(
@@ -137,5 +138,8 @@ spec fn are_only_moved(before: [Lamp], after: [Lamp]) -> Bool {
 }
 
 spec fn contrast_in(scene: Scene, lamps: [Lamp]) -> Percent? {
-  Scores.of(scene.expose(scene.beams_from(lamps)))?.contrast
+  // With their twins, the lamps could be more than a list can hold, and then can't be scored.
+  beams = scene.beams_from(lamps)
+  if beams.size > Size.max_items() { return none }
+  Scores.of(scene.expose(beams))?.contrast
 }
