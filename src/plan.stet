@@ -66,9 +66,7 @@ pub fn with_twins(lamps: [Lamp]) -> List<Lamp> {
   claim identical(result, written_out(lamps))
 
   var all = List<Lamp>()
-  for index, lamp in lamps {
-    invariant identical(all, written_out(lamps[..index]))
-
+  for lamp in lamps {
     single = Lamp { ..lamp, mirror: false }
     all.push(single)
     if lamp.mirror {

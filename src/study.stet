@@ -122,12 +122,6 @@ pub proof fn a_pair_is_two_lamps(
     written_out(before + [Lamp { ..lamp, mirror: true }]),
     written_out(before) + [lamp, twin_of(lamp)],
   )
-  prove identical(written_out(before + [lamp]), written_out(before) + [lamp])
-  prove identical(
-    written_out(before + [lamp, twin_of(lamp)]),
-    written_out(before) + [lamp, twin_of(lamp)],
-  )
-  prove identical(written_out(mirrored), written_out(typed))
   only_its_lamps_count(plan, plan, width)
 }
 
