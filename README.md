@@ -67,6 +67,11 @@ as in CSS. The camera looks at the subject's center, and zooms to fit it.
 | | `beam` | degrees from edge to edge: 1 to 180, and 90 if left out |
 | | `filter` | optional: the color of a gel over the lamp |
 | | `reach` | optional: how far from the camera it may be moved, which makes it movable |
+| | `mirror` | optional: `true` gives it a twin on the other side. `false` is the same as leaving it out |
+
+A mirrored lamp's twin has the same lumens, beam and filter, and the same `at` and `aim` but for the
+sign of their first numbers. The scores, the picture and the map are what they'd be if you had written
+the twin yourself, right after the lamp. `lamps[1]` and the like count only the lamps that you wrote.
 
 A plan is refused if a lamp is higher above the camera than the dive is deep, even a lamp of 0 lumens.
 A lamp may be right at the surface.
@@ -91,7 +96,7 @@ move. A movable lamp's place is allowed if it's:
 
 - no farther from the camera than its reach;
 - not above the surface;
-- at least 10 cm from the camera, and from every other lamp in its arrangement;
+- at least 10 cm from the camera, and from every other lamp in its arrangement, twins included;
 - out of the picture. If it's ahead of the camera, it's at least 5 cm left of, right of, above or
   below the rectangle that the camera sees at that distance ahead.
 
@@ -103,11 +108,21 @@ or up. Tuning makes the move that gives the highest contrast, of those that leav
 a tie goes to the earlier lamp and then the earlier move. The step is 20 cm until no move helps, and
 then 10, 5 and 2 cm. It stops there, so **a different start may find a better place.**
 
+To get one setting for both arms, write just the left lamp, with `"mirror": true` and the reach. Its
+twin follows it in every move, and the move is judged with both in their new places. The sample's pair
+then gets 89.5. The map shows both, and only the lamp that you wrote has a line:
+
+    Two arms, aimed in (tuned):
+      lamps[0]: "at": [-0.35, 0.00, 0.65], "aim": [-0.35, 0.00, 0.00]
+
+The twin has to be in an allowed place too, from the start. So a movable pair stays at least 5 cm to
+each side of the camera's center line.
+
 Moves are judged by the contrast that would be printed at width 60, so the advice is the same at any
 width, and the subject has to show at 60. At another width, the tuned row can score below yours.
 
 With the sample's fish on four cores, tuning takes about 4 seconds for two movable lamps in an
-arrangement, 20 for four, and a minute for six.
+arrangement, 20 for four, and a minute for six. A mirrored pair takes about half as long as two lamps.
 
 ## The scores
 
@@ -155,11 +170,16 @@ is only tested.
   pixels, never raises Contrast or Color kept. If none of the subject's own light is in a picture,
   its Color kept is 0.0%. These take light to be never negative, and the first takes it to be at
   most 1e30 nits. That the optics give such light is only tested, as are the scores' formulas.
-- **Lamps stay under water.** No arrangement is scored that has a lamp higher above the camera than
-  the dive is deep. That a lamp right at the surface is accepted is only tested.
+- **Lamps stay under water.** No arrangement is scored that has a lamp or a twin higher above the
+  camera than the dive is deep. That a lamp right at the surface is accepted is only tested.
 - **Allowed places.** Every movable lamp that's scored, tuned or not, is in an allowed place and in
-  whole centimeters, with a nanometer's slack on the reach, the 10 cm and the 5 cm. The check on
-  places refuses no others. That the rectangle it uses is the one that the camera sees is only tested.
+  whole centimeters, with a nanometer's slack on the reach, the 10 cm and the 5 cm. So is any twin of
+  one, and every twin counts as a lamp to keep clear of. The check on places refuses no others. That
+  the rectangle it uses is the one that the camera sees is only tested.
+- **Mirrored lamps.** A mirrored lamp, among any others, gets exactly the scores and the picture of
+  the same two lamps written out, with the same reach if it has one. Tuning leaves a mirrored lamp
+  mirrored, and the twin that's scored is always the exact mirror image of its lamp. The twin on the
+  map, and how lamps are numbered in messages and in the printed places, are only tested.
 - **Tuning does no harm.** Your arrangements are listed as written, and just those with a movable
   lamp are each followed by a tuned one. Its lamps come from the dive and that arrangement alone,
   and differ from yours only in the movable ones' `at` and `aim`. At width 60, its contrast is at
