@@ -143,66 +143,66 @@ at your site, so use the scores to compare arrangements, and not to set an expos
 
 ## What's proved, and what's tested
 
-The proofs are about runs that finish. That a valid plan is accepted, and doesn't crash the command,
-is only tested.
+The proofs start from the plan once it has been read, and are about runs that finish. Reading the plan,
+and that a valid one is accepted and doesn't crash the command, are only tested. So is showing the
+results: the table's rows, the printed places and all that's drawn on the sheet.
 
 **Proved**, each with where its proof stops:
 
 - **The recommendation.** No arrangement has a higher contrast score than the recommended one, and
   each one that's listed before it has a lower score. The last line that's printed names it, with
-  that score. The table's rows are only tested.
-- **The same specks.** Every arrangement is photographed in one scene, which is made from the dive
-  and the picture's width alone, under just its own lamps. Whatever those are, each of the dive's
-  specks is drawn once, and is lit at its own place. So an arrangement's scores don't depend on its
-  name, or on which others are listed, or in what order. How the specks are scattered, and how one
-  is spread over the pixels around its place, are only tested.
-- **Both trips.** Along each ray that meets the subject, a lamp's light fades over the distance from
-  the lamp to that spot, and again over the distance back to the camera, each band at its own rate
-  in the dive's water. A glow fades only on the way back, and no glare is counted as the subject's
-  light. A speck's light makes both trips too. Finding where a ray hits and what's in shadow, the
-  water's rates, the arithmetic on bands and averaging rays into pixels are only tested. So is
-  glare's own fading on both trips.
-- **Only inside a beam.** A lamp lights no place outside its beam. A ray picks up no glare from a beam
-  that its whole line misses, however far that's followed either way. That glare is gathered only
-  between the camera and the subject, that the beam has the plan's aim and angle, and how much glare
-  there is inside it, are only tested.
+  that score.
+- **The same specks.** Every arrangement is photographed against the same specks, each drawn once and
+  lit at its own place. Its scores depend only on the dive, the width and its own lamps, and not on its
+  name, on which others are listed, or on their order. How the specks are scattered, and how one is
+  spread over the pixels around its place, are only tested.
+- **Both trips.** A lamp's light fades on its way to the subject or a speck, and again on its way back
+  to the camera, each band at its own rate. A glow fades only on the way back, and no glare is counted
+  as the subject's light. This is proved one ray at a time. Finding where a ray hits and what's in
+  shadow, the water's rates, the arithmetic on bands and putting rays together into a picture are only
+  tested. So is glare's own fading on both trips.
+- **Only inside a beam.** A lamp lights no place outside its beam. A beam adds no glare to a line of
+  sight that never crosses it, even behind the camera or the subject. That a beam has your lamp's aim,
+  angle, lumens and filter, how much glare it gives, and that none comes from behind the camera or the
+  subject, are only tested.
 - **Haze never earns a score.** With the subject's own light unchanged, more haze of any color, in any
   pixels, never raises Contrast or Color kept. If none of the subject's own light is in a picture,
-  its Color kept is 0.0%. These take light to be never negative, and the first takes it to be at
-  most 1e30 nits. That the optics give such light is only tested, as are the scores' formulas.
+  its Color kept is 0.0%. The proofs assume that light is from 0 to 1e30 nits. That it always is, and
+  the scores' formulas, are only tested.
 - **Lamps stay under water.** No arrangement is scored that has a lamp or a twin higher above the
-  camera than the dive is deep. That a lamp right at the surface is accepted is only tested.
-- **Allowed places.** Every movable lamp that's scored, tuned or not, is in an allowed place and in
-  whole centimeters, with a nanometer's slack on the reach, the 10 cm and the 5 cm. So is any twin of
-  one, and every twin counts as a lamp to keep clear of. The check on places refuses no others. That
-  the rectangle it uses is the one that the camera sees is only tested.
-- **Mirrored lamps.** A mirrored lamp, among any others, gets exactly the scores and the picture of
-  the same two lamps written out, with the same reach if it has one. Tuning leaves a mirrored lamp
-  mirrored, and the twin that's scored is always the exact mirror image of its lamp. The twin on the
-  map, and how lamps are numbered in messages and in the printed places, are only tested.
-- **Tuning does no harm.** Your arrangements are listed as written, and just those with a movable
-  lamp are each followed by a tuned one. Its lamps come from the dive and that arrangement alone,
-  and differ from yours only in the movable ones' `at` and `aim`. At width 60, its contrast is at
-  least yours. Any row's scores depend only on the dive, the width and its own lamps, so tuning
-  changes no other row's, and the same lamps score the same if you put them there yourself. That
-  the printed places are those lamps', and read back as the same numbers, is only tested. So are
-  which moves are made, where tuning stops, the tuned name and the figures on the card.
-- **One study.** An arrangement's picture is developed from the very exposure that was scored. The
-  table that's printed and the sheet that's saved are made from the same results, and the table is
-  printed only once the sheet has been saved. Developing a picture and drawing the sheet are only
-  tested.
-- **Whole names.** Breaking a name into lines loses, adds and moves nothing. That each line is drawn,
-  and stays clear of the scores, the map and the sheet's edge, is only tested, in part by measuring it
-  in Chromium with two fonts.
+  camera than the dive is deep.
+- **Allowed places.** Every movable lamp that's scored, tuned or not, is in whole centimeters and in an
+  allowed place, to within a nanometer. So is its twin. No allowed place is refused as not allowed.
+  That the picture they keep out of is just what the camera sees is only tested.
+- **Mirrored lamps.** As you wrote it, a mirrored lamp gets exactly the scores and the picture of the
+  same two lamps written out. After tuning, its twin is still its exact mirror image. Two written lamps
+  are tuned one at a time, so their tuned row can differ from a mirrored lamp's.
+- **Tuning leaves your arrangements alone.** Each is scored as written, and each that has a movable lamp
+  is followed by a tuned one, in which only the movable lamps' `at` and `aim` differ. Tuning changes no
+  other row's scores, and other arrangements don't change its advice.
+- **At width 60, tuning never lowers contrast.** At any other width, the default included, it can, so
+  compare the two rows. That tuning finds a better place at all, which moves it makes and where it
+  stops are only tested.
+- **Tuned places score the same if you use them.** Put your lamps in the tuned places, and they get
+  the tuned row's scores. This, and the rule for mirrored lamps, are proved for lamps that keep their
+  `reach`. That the printed figures read back as those very places is only tested.
+- **The pictures are what was scored.** An arrangement's picture is developed from the very light that
+  was scored. The table and the sheet are made from the same results, and the table is printed only
+  once the sheet has been saved.
+- **Whole names.** Breaking a name into lines loses, adds and moves nothing. That the lines fit their
+  card is only tested, in part by measuring them in Chromium with two fonts.
 - **The plan is safe.** The only file that's saved is the sheet, and only after the system has said
-  that it isn't the plan's file. That this sees through links is only tested.
+  that it isn't the plan's file. That this sees through links is only tested. Any other file that you
+  name as the sheet is replaced, even another plan.
 
-**Only tested**, besides those: That more water never leaves more of a band. Daylight and its veil.
-That a highlight keeps its color, and that a glow is on just the blob that's in front. How glows and
-their blob mix into a true color.
-The strips' pictures, and their figures for the light that's left. That each card on the sheet has its
-own picture, unstretched, with its own scores and lamp map, and that just the recommended one is
-marked. That the sheet is saved whole or not at all. Reading the plan, which names count as the same,
-the refusals and the exit codes.
+**Only tested**, besides those:
+
+- The light: that more water never leaves more of a band, daylight and its veil, that a glow is on just
+  the blob that's in front, and how glows and their blob mix into a true color.
+- The sheet: that each card has its own picture, unstretched, with its own scores and lamp map, twins
+  included. That just the recommended card is marked, and that a highlight keeps its color. The strips'
+  pictures and figures. That the sheet is saved whole or not at all.
+- The command: which names count as the same, a tuned arrangement's name, how lamps are numbered, the
+  messages and the exit codes.
 
 **Checked at run time:** The plan's ranges, and that each score is from 0 to 100.
