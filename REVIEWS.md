@@ -11,7 +11,7 @@
 - Tuning against my own model of its rules, with pairs, fixed lamps and shallow water. All 30 tunings
   gave the same places and contrast, and all 28 bad starts were refused.
 - Seven lamp places against my own integration of the optics, which has no specks. Contrast was within
-  6 points, and lower wherever specks were lit. Over 25 seeds in four dives, the recommendation held.
+  6 points, and mostly lower, as specks would make it. Over 25 seeds in four dives, the recommendation held.
 - Bad values of `mirror`, nulls, odd names and colors, and plans that were cut short, doubled or piped.
 - A sheet that's the plan by another path, a dangling or looping link, a folder or a pipe.
 - Sheets in Chromium, one with a tuned pair and a Hebrew name, and one at width 2400.
