@@ -845,3 +845,40 @@ test "a pair that's written on the right is printed on the right" with scenarios
 
   expect_scores(lopsided_plan(arrangement, daylight: 20_000), expected, 90)
 }
+
+// A red fish at night, with these arrangements.
+fn tomato_plan(arrangements: Str, depth: Int = 20, murkiness: Int = 3) -> Text {
+  """
+    \{
+      "dive": \{
+        "depth": {depth}, "murkiness": {murkiness}, "distance": 1.1, "daylight": 0,
+        "blobs": [\{ "at": [0, 0, 0], "radii": [0.2, 0.1, 0.06], "color": "#ff6347" }]
+      },
+      "arrangements": [{arrangements}]
+    }
+    """
+}
+
+fn not_a_sheet(name: Str) -> CommandResult {
+  refusal(2, "\"{name}\": it isn't a sheet, so it wasn't replaced")
+}
+
+test "a second plan that's named as the sheet is left alone" with scenarios {
+  reef = `{ "name": "Reef arm", "lamps": [{ "at": [-0.5, 0.2, 0], "lumens": 2000 }] }`
+  wreck = `{ "name": "Wreck arm", "lamps": [{ "at": [0.5, 0.2, 0], "lumens": 2000 }] }`
+  expected = """
+    Arrangement  Contrast  Color kept   Haze
+    Wreck arm        55.4       66.3%  39.4%
+
+    Recommended: Wreck arm (contrast 55.4)
+
+    """
+
+  with_tool(() => {
+    write_file("reef.json", tomato_plan(reef))
+    write_file("wreck.json", tomato_plan(wreck, 35, 6))
+    expect run_command("reef.json wreck.json --width 60") == not_a_sheet("wreck.json")
+    expect read_file("wreck.json") == tomato_plan(wreck, 35, 6)
+    expect run_command("wreck.json sheet.svg --width 60") == CommandResult { stdout: expected }
+  })
+}
