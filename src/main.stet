@@ -37,6 +37,15 @@ claim before io.save(path, _) {
   }
 }
 
+// A file that's there is replaced only if it's empty or begins with `<svg`.
+claim before io.save(path, _) {
+  last io.stat(path) returned found and every contents: List<u8> {
+    if found is some(stat) and stat.kind == :file and io.holds(path.display(), contents) {
+      contents.is_empty() or contents.starts_with("<svg")
+    }
+  }
+}
+
 fn read_plan(options: Options) -> List<u8> {
   source = io.read(options.plan.path()) catch e {
     fail Failure { exit: :bad_command, message: "{e}" }

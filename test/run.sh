@@ -54,6 +54,37 @@ for link in soft.svg hard.svg; do
   cmp plan.json kept.json
 done
 
+# Any other link is judged by what it points to.
+ln -s kept.json other-soft.svg
+ln kept.json other-hard.svg
+for link in other-soft.svg other-hard.svg /dev/fd/3; do
+  code=0
+  "$PROGRAM" plan.json "$link" --width 12 3>> kept.json 2> complaint || code=$?
+  [ "$code" = 2 ]
+  grep -q "$link.*isn't a sheet" complaint
+  cmp plan.json kept.json
+done
+
+ln -s sheet.svg to-sheet.svg
+ln -s missing.svg to-nothing.svg
+for link in to-sheet.svg to-nothing.svg; do
+  "$PROGRAM" plan.json "$link" --width 12 > printed
+  [ -L "$link" ]
+done
+cmp sheet.svg missing.svg
+
+# A pipe, a device or a folder is never read to find out, which could wait forever.
+"$PROGRAM" plan.json /dev/zero --width 12 | cmp - printed
+cat sheet.svg printed > both
+timeout 60 "$PROGRAM" plan.json /dev/stdout --width 12 | cmp - both
+mkfifo pipe.svg
+mkdir folder.svg
+for name in pipe.svg folder.svg; do
+  code=0
+  timeout 60 "$PROGRAM" plan.json "$name" --width 12 2> complaint || code=$?
+  [ "$code" = 3 ]
+done
+
 # Scores that couldn't be printed are lost output.
 if [ -w /dev/full ]; then
   code=0
