@@ -1,7 +1,7 @@
 # Notes
 
 ## Open questions about the spec
-None.
+- If the sheet's folder can't be looked in, there's no telling whether a file is there. Nothing is scored or replaced, and the exit code is 3, as for any sheet that can't be saved. Should it be 2, as for a file that can't be read?
 
 ## Rules that must always hold
 1. Every arrangement is judged against exactly the same drifting specks. Its score doesn't depend on
@@ -20,6 +20,7 @@ None.
 12. At width 60, tuning never lowers contrast. At any width, it changes no other row's scores.
 13. A mirrored lamp gets exactly the scores of the same two lamps written out.
 14. After tuning, a lamp and its twin are still exact mirror images.
+15. No file of mine is replaced unless it's empty or begins with `<svg`.
 
 ## Other rules that a user would notice
 - A score is rounded to one decimal place before it's compared, so scores that print alike are a tie.
@@ -45,4 +46,6 @@ None.
 - When a tuned name reads the same as another, the message gives the one that would be listed later.
 - A tuned card has two lines for each movable lamp, under its scores and its map. The cards in its row grow with it. All the maps share one scale, which fits the tuned places too.
 - An arrangement may have no lamps, and may be the one that's recommended.
-- An existing sheet is replaced. Scores are printed only once the sheet has been saved.
+- The `<svg` has to be a file's very first four bytes, with no space or byte order mark before it. Any drawing that begins so counts as a sheet. A file that can't be read is left alone even if it's empty.
+- The sheet's file is looked at again after the scoring, and one that has appeared meanwhile is refused in the same way. /dev/stdout is a link, so it's refused if it leads to a file that holds something else.
+- Scores are printed only once the sheet has been saved.

@@ -24,8 +24,11 @@ Open the sheet in a browser. `--width 240` makes a quicker draft, and `--width 9
 Scores are measured on the pictures' pixels, so the width can move them, and with them the
 recommendation. Decide at the default width of 480, or more.
 
-The exit code is 1 for a mistake in the plan, 2 for a wrong command line or a plan that can't be
-read, and 3 if the output couldn't be written.
+An existing file is replaced only if it's empty or begins with `<svg`, as every sheet does. Any other
+file, or one that can't be read to find out, is left alone. A link is judged by what it points to.
+
+The exit code is 1 for a mistake in the plan, 2 for a wrong command line, a plan that can't be read or
+a file that mustn't be replaced, and 3 if the output couldn't be written.
 
 ## A plan
 
@@ -191,9 +194,11 @@ results: the table's rows, the printed places and all that's drawn on the sheet.
   once the sheet has been saved.
 - **Whole names.** Breaking a name into lines loses, adds and moves nothing. That the lines fit their
   card is only tested, in part by measuring them in Chromium with two fonts.
-- **The plan is safe.** The only file that's saved is the sheet, and only after the system has said
-  that it isn't the plan's file. That this sees through links is only tested. Any other file that you
-  name as the sheet is replaced, even another plan.
+- **Your files are safe.** The only file that's saved is the sheet, and only after the system has said
+  that it isn't the plan's file. A file that's already there is replaced only if it's empty or begins
+  with `<svg`, provided that no other program changes it during the run. It's looked at both before the
+  scoring and after it. That, seeing through links, and that an old sheet does get replaced are only
+  tested. A file that another program saves just as the sheet is being written can still be lost.
 
 **Only tested**, besides those:
 

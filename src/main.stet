@@ -63,6 +63,24 @@ fn read_plan(options: Options) -> List<u8> {
   source
 }
 
+// Fails if there's a file at this path that isn't known to be empty or a sheet.
+fn check_replaceable(path: Path) {
+  found = io.stat(path) catch e { fail unsaved(e) }
+
+  // Reading a pipe or a device could wait forever, so what isn't a file is left to the save.
+  if found?.kind != :file { return }
+
+  var opening: [u8; 4] = [0; 4]
+  count = io.open(path).read_at(0, edit opening) catch e {
+    fail Failure { exit: :bad_command, message: "{e}, so it wasn't replaced" }
+  }
+
+  if count > 0 and opening[..count] != "<svg".bytes {
+    message = "\"{path.display()}\": it isn't a sheet, so it wasn't replaced"
+    fail Failure { exit: :bad_command, message }
+  }
+}
+
 fn unsaved(cause: io.Error) -> Failure {
   Failure { exit: :output_lost, message: "the sheet wasn't saved: {cause}" }
 }
@@ -85,15 +103,21 @@ fn run(options: Options) {
   claim before io.write_stdout(_) { io.save returned _ }
   claim never uses Stdout except [io.write_stdout]
 
-  // The command is blamed just when the plan couldn't be read, or the sheet would replace it.
+  // The command is blamed just when the plan couldn't be read, or the sheet would replace it or
+  // another file that has to be kept.
   claim (fails Failure { exit: :bad_command, .. })
-    == (io.read failed _ or io.is_same_file returned true)
+    == (io.read failed _
+      or io.is_same_file returned true
+      or check_replaceable failed Failure { exit: :bad_command, .. })
 
   source = read_plan(options)
+  check_replaceable(options.sheet.path())
   (study, svg) = study_and_sheet(source, options.width) catch problem {
     fail Failure { exit: :bad_plan, message: problem.message }
   }
 
+  // Scoring can take minutes, in which another file may have been saved under that name.
+  check_replaceable(options.sheet.path())
   io.save(options.sheet.path(), svg) catch e { fail unsaved(e) }
 
   io.write_stdout(report.of(study)) catch e {

@@ -98,7 +98,7 @@ test "the sheet has the shots at the width asked for, and each strip at half of 
   by_distance = fading.with_distance(parsed.dive, 15)
   expected = sheet.of(parsed.dive, Study(parsed, 30), by_depth, by_distance)
   with_tool(() => {
-    write_file("sheet.svg", "an older sheet")
+    write_file("sheet.svg", "<svg>an older sheet</svg>")
     expect run_command("plan.json sheet.svg --width 30").exit_code == 0
     expect read_file("sheet.svg") == expected
   })
@@ -113,7 +113,7 @@ test "the sheet never replaces the plan" with scenarios {
 
 test "whatever fails, the sheet is the old one or the new one" with scenarios {
   with_tool(() => {
-    write_file("sheet.svg", "an older sheet")
+    write_file("sheet.svg", "<svg>an older sheet</svg>")
     check_all_or_nothing("plan.json sheet.svg --width 12")
   })
 }
