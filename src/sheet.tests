@@ -314,3 +314,74 @@ test "a tuned pair's card has figures for the written lamp, and a map with both 
     expect shown.size == 2 and shown != start.all(shape).map(mark => mark.tag)
   }
 }
+
+const warning_text = "A lamp would be in the picture"
+
+// A place in centimeters, often near the edge of what the camera sees.
+type Sideways = Int where -25 <= it <= 25
+type Ahead = Int where -5 <= it <= 60
+data Placed { right: Sideways, up: Sideways, ahead: Ahead, is_lit: Bool, mirror: Bool }
+
+fn Placed.lamp(self) -> Lamp {
+  Lamp {
+    at: [F64(@right) / 100, F64(@up) / 100, F64(@ahead) / 100],
+    lumens: if @is_lit { 1000 } else { 0 },
+    beam: 1,
+    mirror: @mirror,
+  }
+}
+
+// A meter ahead, the camera sees 30 cm to each side of the ball's center, and 20 cm up and down.
+fn Placed.is_in_picture(self) -> Bool {
+  @ahead > 0 and 10 * (@right.abs() - 5) < 3 * @ahead and 10 * (@up.abs() - 5) < 2 * @ahead
+}
+
+test "just the lamps in the picture are warned of, in order, and on just their own cards" (
+  rows: [List<Placed>; 4],
+) {
+  arrangements =
+    List.filled_by(4, n => Arrangement { name: "Trial {n}", lamps: rows[n].map(it => it.lamp()) })
+  study = Study(Plan { dive, arrangements }, 12)
+  cards = cards_of(of(dive, study, [], []))
+  var expected = List<Text>()
+  for n, row in rows {
+    for index, placed in row {
+      if placed.is_in_picture() {
+        expected.push("Warning: lamps[{index}] of \"Trial {n}\" would be in the picture.")
+      }
+    }
+
+    expect cards[n].texts().count(text => text == warning_text)
+      == Int(row.any(placed => placed.is_in_picture()))
+  }
+
+  // They follow the table's five lines and a blank one.
+  if not expected.is_empty() { expected.push("") }
+  expect report.of(study).lines()[6..].map(line => "{line}")
+    == expected + [report.recommendation(study)]
+}
+
+test "a card's warning is inside it, and clear of its name, scores, map and figures" {
+  in_front = Lamp { at: [0, 0, 0.5], lumens: 0, beam: 1 }
+  arms =
+    List.filled_by(each(0, 2), n => Lamp { at: [0.2, F64(n), 0], lumens: 0, beam: 1, reach: 3 })
+  arrangements: List<Arrangement> = [
+    Arrangement { name: "W".repeat(each(1, 50)), lamps: [in_front] + arms },
+    Arrangement { name: "No lamps", lamps: [] },
+    Arrangement { name: "Nor here", lamps: [] },
+    Arrangement { name: "Next row", lamps: [] },
+  ]
+
+  cards = cards_of(of(dive, Study(Plan { dive, arrangements }, 12), [], []))
+  for shown in cards[..if arms.is_empty() { 1 } else { 2 }] {
+    texts = shown.all("text").filter(mark => mark.text != "RECOMMENDED")
+    expect_stacked(texts, shown.y + F64(shot_height), shown.y + shown.height)
+
+    [map] = shown.all("svg") else panic("a card has one map")
+    warnings = texts.filter(mark => mark.text == warning_text)
+    expect warnings.size == 1
+    expect_stacked(warnings, map.y + F64(lamp_map.height), shown.y + shown.height)
+  }
+
+  expect cards[..3].all(it => it.height == cards[0].height and it.y + it.height < cards[3].y)
+}
