@@ -21,6 +21,7 @@
 13. A mirrored lamp gets exactly the scores of the same two lamps written out.
 14. After tuning, a lamp and its twin are still exact mirror images.
 15. No file of mine is replaced unless it's empty or begins with `<svg`.
+16. Every lamp in the picture gets its warning, and no other does.
 
 ## Other rules that a user would notice
 - A score is rounded to one decimal place before it's compared, so scores that print alike are a tie.
@@ -45,6 +46,7 @@
 - A move may take a mirrored lamp across to the other side, and its twin then crosses too.
 - When a tuned name reads the same as another, the message gives the one that would be listed later.
 - A tuned card has two lines for each movable lamp, under its scores and its map. The cards in its row grow with it. All the maps share one scale, which fits the tuned places too.
+- A card's warning is under its scores and its map, and above any tuned places. The cards in its row grow with it. A lamp gets the same nanometer of slack for the warning as a movable one does for its place.
 - An arrangement may have no lamps, and may be the one that's recommended.
 - The `<svg` has to be a file's very first four bytes, with no space or byte order mark before it. Any drawing that begins so counts as a sheet. A file that can't be read is left alone even if it's empty.
 - The sheet's file is looked at again after the scoring, and one that has appeared meanwhile is refused in the same way. /dev/stdout is a link, so it's refused if it leads to a file that holds something else.

@@ -84,6 +84,18 @@ or a soft hyphen, or in the kind or number of spaces in a run. Look-alike letter
 alphabets, such as a Latin and a Cyrillic "a", still count as different. Names are printed as written.
 A name of nothing but invisible characters and spaces is refused as blank.
 
+## Lamps in the picture
+
+Lamps aren't drawn, so one that would hide the subject can still score well and be recommended. Each
+lamp that isn't out of the picture, by the rule for movable lamps below, gets a line just before the
+recommendation, and its card says "A lamp would be in the picture":
+
+    Warning: lamps[0] of "In front" would be in the picture.
+
+The lines go in the order of the rows, tuned ones included, and then of the lamps. A twin has no line of
+its own. A lamp of 0 lumens is warned of too. A plan gives no lamp's size, so even one that's hidden
+behind the subject gets the warning. A warning changes no score, and the exit code is still 0.
+
 ## Finding better places
 
 Add `"reach": 0.75` to both lamps of the sample's "Two arms, aimed in". A row and a card named
@@ -148,7 +160,7 @@ at your site, so use the scores to compare arrangements, and not to set an expos
 
 The proofs start from the plan once it has been read, and are about runs that finish. Reading the plan,
 and that a valid one is accepted and doesn't crash the command, are only tested. So is showing the
-results: the table's rows, the printed places and all that's drawn on the sheet.
+results: the table's rows, the printed places and warnings, and all that's drawn on the sheet.
 
 **Proved**, each with where its proof stops:
 
@@ -177,6 +189,9 @@ results: the table's rows, the printed places and all that's drawn on the sheet.
 - **Allowed places.** Every movable lamp that's scored, tuned or not, is in whole centimeters and in an
   allowed place, to within a nanometer. So is its twin. No allowed place is refused as not allowed.
   That the picture they keep out of is just what the camera sees is only tested.
+- **Lamps in the picture.** For each row, tuned or not, every lamp that isn't out of that same picture
+  is found, in order, and no other. A twin is in the picture just when its lamp is. That each one then
+  gets its line, and its row's card the warning, is only tested.
 - **Mirrored lamps.** As you wrote it, a mirrored lamp gets exactly the scores and the picture of the
   same two lamps written out. After tuning, its twin is still its exact mirror image. Two written lamps
   are tuned one at a time, so their tuned row can differ from a mirrored lamp's.

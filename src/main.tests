@@ -774,7 +774,13 @@ test "a mirrored lamp's sheet is that of the two written out, byte for byte" wit
     write_file("one.json", lopsided_plan("\{ \"name\": \"Arms\", \"lamps\": [{mirrored}] }"))
     write_file("two.json", lopsided_plan("\{ \"name\": \"Arms\", \"lamps\": [{written_out}] }"))
     printed = run_command("one.json one.svg --width 18")
-    expect printed.exit_code == 0 and printed == run_command("two.json two.svg --width 18")
+    expect printed.exit_code == 0
+
+    // It's also behind the fish, and a twin is warned of only if it's written out.
+    [first, second] = [0, 1].map(n => "Warning: lamps[{n}] of \"Arms\" would be in the picture.\n")
+      else panic("there are two")
+    expect run_command("two.json two.svg --width 18")
+      == CommandResult { stdout: printed.stdout.replace(first, first + second) }
     expect read_file("one.svg") == read_file("two.svg")
   })
 }

@@ -1,6 +1,8 @@
-// Where a movable lamp is allowed to be.
+// Where a movable lamp is allowed to be, and which lamps would be in the picture.
 import ./camera { Camera }
-import ./plan { Arrangement, Lamp, Offset, Problem, rounding_slack, with_twins, written_out }
+import ./plan {
+  Arrangement, Lamp, Offset, Problem, rounding_slack, twin_of, with_twins, written_out,
+}
 import ./space { Vec3, point }
 import ./water { Depth }
 
@@ -31,7 +33,6 @@ spec fn Limits.allow_one(self, lamps: [Lamp], index: Int) -> Bool {
   lamp = lamps.get(index) else return false
   reach = lamp.reach else return true
   place = point(lamp.at[0], lamp.at[1], lamp.at[2])
-  (side, top) = @camera.half_frame_at(place.z)
   has_two_decimals(lamp.at)
     and has_two_decimals(lamp.aim)
     and place.length() <= reach + 1e-9
@@ -40,9 +41,34 @@ spec fn Limits.allow_one(self, lamps: [Lamp], index: Int) -> Bool {
     and (every at, other in lamps {
       at == index or (place - point(other.at[0], other.at[1], other.at[2])).length() >= 0.1 - 1e-9
     })
-    and (place.z <= 0
-      or place.x.abs() >= side + (0.05 - 1e-9)
-      or place.y.abs() >= top + (0.05 - 1e-9))
+    and @keeps_out_of_picture(lamp)
+}
+
+spec fn Limits.keeps_out_of_picture(self, lamp: Lamp) -> Bool {
+  [right, up, ahead] = lamp.at
+  (side, top) = @camera.half_frame_at(ahead)
+  ahead <= 0 or right.abs() >= side + (0.05 - 1e-9) or up.abs() >= top + (0.05 - 1e-9)
+}
+
+// The positions of all the lamps that aren't out of the picture, in order, and of no others.
+pub spec fn Limits.in_picture(self, lamps: [Lamp]) -> [Int] {
+  range_list(0, lamps.size).filter(index => not @keeps_out_of_picture(lamps[index]))
+}
+
+pub fn Limits.lamps_in_picture(self, lamps: [Lamp]) -> List<Int> {
+  claim result == @in_picture(lamps)
+
+  var found = List<Int>()
+  for index, lamp in lamps {
+    if not @is_out_of_picture(place_of(lamp)) { found.push(index) }
+  }
+
+  found
+}
+
+// A twin needs no warning of its own, since it's in the picture just when its lamp is.
+pub proof fn a_twin_is_as_clear_as_its_lamp(limits: Limits, lamp: Lamp) {
+  claim limits.keeps_out_of_picture(twin_of(lamp)) == limits.keeps_out_of_picture(lamp)
 }
 
 spec fn has_two_decimals(offsets: [Offset; 3]) -> Bool {

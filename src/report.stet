@@ -1,4 +1,4 @@
-// The table of scores that the command prints, and the places that tuning found.
+// The table of scores that the command prints, the places that tuning found, and any warnings.
 import unicode
 import ./plan { Offset }
 import ./study { Shot, Study }
@@ -19,7 +19,16 @@ pub fn of(study: Study) -> Text {
     for (at, aim) in figures(shot) { text.add("  {at} {aim}\n") }
   }
 
+  warnings = study.shots.flat_map(shot => warnings_for(shot))
+  if not warnings.is_empty() { text.add("\n{warnings.join("\n")}\n") }
+
   "{text}\n{recommendation(study)}\n"
+}
+
+fn warnings_for(shot: Shot) -> List<Text> {
+  shot.lamps_in_picture.map(index => {
+    "Warning: lamps[{index}] of \"{shot.arrangement.name}\" would be in the picture."
+  })
 }
 
 // A tuned shot's line for each movable lamp, in two halves, since a card is too narrow for it.

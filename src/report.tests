@@ -41,6 +41,7 @@ fn tuned_shot(lamps: List<Lamp>) -> Shot {
     is_tuned: true,
     scores: Scores { contrast: 0, color: 0, haze: 0 },
     picture: Picture { width: 0, height: 0, pixels: [] },
+    lamps_in_picture: [],
   }
 }
 

@@ -30,7 +30,9 @@ const name_width = shot_width - lamp_map.width - 20  // with some room on either
 const recommendation_size = 20
 const recommendation_spacing = 26
 
-// A tuned card has two lines for each movable lamp, under its scores and its map.
+// Under its scores and its map, a card has any warning, and then two lines for each tuned lamp.
+const warning_size = 15
+const warning_height = 28
 const figure_size = 15
 const figure_spacing = 20
 const figures_height = 2 * figure_spacing + 8
@@ -39,6 +41,7 @@ const aim_indent = 70
 const ink = "#e9f1f5"
 const faint_ink = "#93a7b3"
 const gold = "#ffcf5a"
+const coral = "#ff8f7a"
 const card = "#15232d"
 
 const footnote = "Each picture is exposed for its own subject, with no white balance. The maps show the lamps from above. The bars compare what's left of each band of the spectrum, from violet to red."
@@ -55,9 +58,9 @@ pub fn of(dive: Dive, study: Study, by_depth: [Frame], by_distance: [Frame]) -> 
 
     // The cards in a row all have room for its longest name, so that their scores line up.
     most_lines = names.map(name => name.size).max() else panic("a row has a shot")
-    most_figures = row.map(shot => report.figures(shot).size).max() else panic("a row has a shot")
+    most_notes = row.map(shot => notes_height(shot)).max() else panic("a row has a shot")
     caption_end = shot_height + caption_height + (most_lines - 1) * name_spacing
-    card_height = caption_end + most_figures * figures_height
+    card_height = caption_end + most_notes
     for column, shot in row {
       is_recommended = first + column == study.recommended
       drawn = shot_card(shot, names[column], caption_end, card_height, map, is_recommended)
@@ -116,8 +119,15 @@ fn shot_card(
     ),
   ]
 
+  var figures_top = caption_end
+  if not shot.lamps_in_picture.is_empty() {
+    warning = "A lamp would be in the picture"
+    parts.push(label(14, caption_end + warning_size, warning_size, coral, warning))
+    figures_top += warning_height
+  }
+
   for index, (at, aim) in report.figures(shot) {
-    y = caption_end + index * figures_height + figure_size
+    y = figures_top + index * figures_height + figure_size
     parts.push(label(14, y, figure_size, ink, at))
     parts.push(label(14 + aim_indent, y + figure_spacing, figure_size, ink, aim))
   }
@@ -131,6 +141,12 @@ fn shot_card(
   }
 
   Html.join(parts)
+}
+
+// The room that a card needs under its scores and its map.
+fn notes_height(shot: Shot) -> Int {
+  figures = report.figures(shot).size * figures_height
+  if shot.lamps_in_picture.is_empty() { figures } else { warning_height + figures }
 }
 
 fn strip(title: Str, frames: [Frame]) -> Html {

@@ -7,7 +7,13 @@ import ./scene { Scene }
 import ./scores { Scores, first_best, too_sparse }
 import ./tuning { Tuner }
 
-pub data Shot { arrangement: Arrangement, is_tuned: Bool, scores: Scores, picture: Picture }
+pub data Shot {
+  arrangement: Arrangement,
+  is_tuned: Bool,
+  scores: Scores,
+  picture: Picture,
+  lamps_in_picture: List<Int>,  // positions among the arrangement's lamps
+}
 
 pub type Study { pub readonly shots: List<Shot>, pub readonly recommended: Int }
   // No shot has more contrast than the recommended one, and each that's listed before it has less.
@@ -36,6 +42,13 @@ pub fn Study.new(plan: Plan, width: Width) -> Study {
   claim if succeeds {
     Scene(plan.dive, 60) returns scene and every shot in result.shots {
       Limits { camera: scene.camera, depth: plan.dive.depth }.allow(shot.arrangement.lamps)
+    }
+  }
+
+  // Each shot, tuned or not, lists every lamp of its own that's in the picture, and no other.
+  claim if succeeds {
+    Tuner(plan.dive) returns tuner and every shot in result.shots {
+      shot.lamps_in_picture == tuner.limits.in_picture(shot.arrangement.lamps)
     }
   }
 
@@ -68,9 +81,10 @@ pub fn Study.new(plan: Plan, width: Width) -> Study {
       every lamp in shot.arrangement.lamps { lamp.at[1] <= plan.dive.depth }
     }
 
-    shots.push(shoot(scene, arrangement, is_tuned: false))
+    shots.push(shoot(scene, tuner.limits, arrangement, is_tuned: false))
     if arrangement.tuned_name() is some(name) {
-      shots.push(shoot(scene, Arrangement { name, lamps: tuner.tune(arrangement) }, is_tuned: true))
+      tuned = Arrangement { name, lamps: tuner.tune(arrangement) }
+      shots.push(shoot(scene, tuner.limits, tuned, is_tuned: true))
     }
   }
 
@@ -166,12 +180,15 @@ spec fn never_falls(shots: [Shot]) -> Bool {
   }
 }
 
-fn shoot(scene: Scene, arrangement: Arrangement, is_tuned: Bool) -> Shot {
+fn shoot(scene: Scene, limits: Limits, arrangement: Arrangement, is_tuned: Bool) -> Shot {
   claim if succeeds {
-    is_taken_in(result, scene, arrangement) and result.is_tuned == is_tuned
+    is_taken_in(result, scene, arrangement)
+      and result.is_tuned == is_tuned
+      and result.lamps_in_picture == limits.in_picture(arrangement.lamps)
   }
 
   exposure = scene.expose(scene.beams_of(arrangement))
   scores = Scores.of(exposure) else fail Problem { message: too_sparse }
-  Shot { arrangement, is_tuned, scores, picture: Picture.develop(exposure) }
+  lamps_in_picture = limits.lamps_in_picture(arrangement.lamps)
+  Shot { arrangement, is_tuned, scores, picture: Picture.develop(exposure), lamps_in_picture }
 }

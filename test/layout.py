@@ -35,7 +35,8 @@ plan = {
 }
 
 # The last one is tuned, and has the longest figures that a plan can. Its lamps are off, so they stay.
-lamps = [{"at": [0, 0, 0], "lumens": 0}] * 10 + [
+# The first ten are in the picture, so both of its cards have a warning.
+lamps = [{"at": [0, 0, 1], "lumens": 0}] * 10 + [
     {"at": [-570 - n, -570, -570], "aim": [-1000] * 3, "lumens": 0, "reach": 1000} for n in range(3)
 ]
 arms = "Three arms, with a name that takes more than one line"
@@ -87,13 +88,15 @@ for layout in layouts:
         back = card["back"]
         expect_within(card["texts"], back["left"], card["picture"]["bottom"], back["right"], back["bottom"])
 
-    tuned = cards[len(names) - 1]
-    figures, tuned["texts"] = tuned["texts"][-6:], tuned["texts"][:-6]
-    assert " ".join(line["text"] for line in figures).split() == " ".join(printed.splitlines()[-5:-2]).split()
-    above = max(tuned["texts"][-1]["bottom"], tuned["map_top"] + map_height)
-    for line in figures:
-        expect_within([line], tuned["back"]["left"], above, tuned["back"]["right"], tuned["back"]["bottom"])
-        above = line["bottom"]
+    warning, places = "A lamp would be in the picture", printed.split("\n\n")[1].splitlines()[1:]
+    written, tuned = cards[len(names) - 2:len(names)]
+    for card, count, expected in (written, 1, [warning]), (tuned, 7, [warning, *places]):
+        notes, card["texts"] = card["texts"][-count:], card["texts"][:-count]
+        assert " ".join(line["text"] for line in notes).split() == " ".join(expected).split()
+        above = max(card["texts"][-1]["bottom"], card["map_top"] + map_height)
+        for line in notes:
+            expect_within([line], card["back"]["left"], above, card["back"]["right"], card["back"]["bottom"])
+            above = line["bottom"]
 
     for name, card in zip(names, cards):
         *lines, contrast, _ = card["texts"]
