@@ -137,3 +137,10 @@ test "a depth with many decimals is given to the millimeter, so that its title f
   frames = with_depth(Dive { ..night_dive(), depth: 18.288000000000004 }, 12)
   expect frames[3].title == "18.288 m deep (this dive)"
 }
+
+test "a near-black, a brown and an orange fish each have their own true color" {
+  color = each(colors.rgb(0x20, 0x24, 0x28), colors.rgb(0x80, 0x40, 0x20), colors.rgb(255, 128, 64))
+  blobs: List<Blob> = [Blob { at: [0, 0, 0], radii: [0.2, 0.1, 0.06], color }]
+  picture = with_depth(Dive { ..night_dive(), distance: 1, blobs }, 30)[0].picture
+  expect "{picture.pixels[10 * 30 + 15]}" == "{color}"
+}

@@ -1057,3 +1057,25 @@ test "a tuned row has its own warning, after the tuned places" with scenarios {
 
   expect_scores(tomato_plan(arrangement), expected)
 }
+
+test "a near-black fish is scored by the little light that it sends back" with scenarios {
+  plan_json = """
+    \{
+      "dive": \{
+        "depth": 20, "murkiness": 3, "distance": 1, "daylight": 0,
+        "blobs": [\{ "at": [0, 0, 0], "radii": [0.2, 0.1, 0.06], "color": "#202428" }]
+      },
+      "arrangements": [\{ "name": "Arm", "lamps": [\{ "at": [-0.5, 0.2, 0], "lumens": 2000 }] }]
+    }
+    """
+
+  expected = """
+    Arrangement  Contrast  Color kept   Haze
+    Arm              21.7       30.1%  74.4%
+
+    Recommended: Arm (contrast 21.7)
+
+    """
+
+  expect_scores(plan_json, expected)
+}
