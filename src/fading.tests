@@ -1,6 +1,8 @@
 import colors
 import ./helpers { ball, is_close, night_dive }
-import ./plan { Arrangement, Blob, Glow, Intensity }
+import ./plan { Arrangement, Blob, Glow, Intensity, Paint }
+import ./spectrum { dark }
+import ./subject { Subject }
 import ./water { Murkiness }
 
 type Meters = F64 where 0.5 <= it <= 20
@@ -143,4 +145,46 @@ test "a near-black, a brown and an orange fish each have their own true color" {
   blobs: List<Blob> = [Blob { at: [0, 0, 0], radii: [0.2, 0.1, 0.06], color }]
   picture = with_depth(Dive { ..night_dive(), distance: 1, blobs }, 30)[0].picture
   expect "{picture.pixels[10 * 30 + 15]}" == "{color}"
+}
+
+fn paint_of(bytes: [u8; 3]) -> Paint { colors.rgb(bytes[0], bytes[1], bytes[2]) }
+
+fn channels(color: colors.Color) -> [Int; 3] { [color.red(), color.green(), color.blue()] }
+
+test "in the true colors, a spot that faces the camera has its own, and no spot is lighter" (
+  body: [u8; 3],
+  fin: [u8; 3],
+  glow: [u8; 3],
+  nits: Intensity,
+  distance: Meters,
+) {
+  blobs: List<Blob> = [
+    Blob { at: [-0.1, 0, 0], radii: [0.2, 0.2, 0.05], color: paint_of(body) },
+    Blob { at: [0.2, 0.05, 0], radii: [0.1, 0.1, 0.05], color: paint_of(fin) },
+  ]
+
+  glows: List<Glow> = [Glow { at: [-0.15, 0], radius: 0.1, color: paint_of(glow), nits }]
+  dive = Dive { ..night_dive(), murkiness: 0, distance, blobs, glows }
+  (subject, camera) = (Subject(blobs, glows), Scene(dive, 24).camera)
+  var facing = 0
+  for index, shown in with_depth(dive, 24)[0].picture.pixels {
+    // A pixel holds many spots, which are tried on a grid. The background is black.
+    var seen = List<[Int; 3]>(), faces_camera = false
+    for spot in 0..81 {
+      (across, down) = (index % 24 * 8 + spot % 9, index / 24 * 8 + spot / 9)
+      ray = camera.ray(F64(across) / (24 * 8), F64(down) / (16 * 8))
+      hit = subject.first_hit(ray)
+      seen.push(channels((hit?.true_color else dark).to_rgb().to_color()))
+      if hit is some(surface) and surface.normal.dot(ray.direction) < -0.99 { faces_camera = true }
+    }
+
+    for channel, level in channels(shown) {
+      expect seen.any(color => level <= color[channel])
+      if faces_camera { expect seen.any(color => level >= color[channel] - 2) }
+    }
+
+    facing += Int(faces_camera)
+  }
+
+  expect facing > 0
 }
