@@ -28,7 +28,8 @@
 - The camera zooms to fit each blob's box, and not its outline. So a deep subject that's close looks small, and can be refused as too small at the smallest widths.
 - For Color kept, a spot's true color is each glow's color times its strength there, plus the blob's color times what those strengths leave of 1, mixed as light. Strengths that come to more than 1 are scaled to add up to 1, for the true color alone.
 - A glow's strength is the share of its nits that it gives at a spot: 1 in the middle, 0 at the rim, and 0 on a blob that it isn't painted on. Its nits don't enter the true color, but a glow with 0 nits or a black color counts as left out.
-- Each picture is exposed for its own subject, with no white balance, so a stronger lamp doesn't simply look brighter.
+- Each picture but "True colors" is exposed for its own subject, with no white balance, so a stronger lamp doesn't simply look brighter.
+- In "True colors", a pixel at an edge mixes the colors in it as light. A black blob can't be told from the background there.
 - A highlight keeps its color, however bright it is. It doesn't burn out to white, as it would in a real camera.
 - The specks are frozen at one moment. They shine in a beam or in daylight, and cast no shadows.
 - Where blobs overlap as seen from the front, a glow is painted only on the nearest.

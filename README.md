@@ -153,6 +153,9 @@ arrangement, 20 for four, and a minute for six. A mirrored pair takes about half
   So a black fish is scored on its glows, and you can see which lamps wash them out.
 - **Haze** is the share of the light in the subject's part of the picture that isn't the subject's.
 
+The sheet's "True colors" picture shows each spot in that true color, glows included, on black and with
+no shading. Each other picture is exposed for its own subject.
+
 Light is followed in six bands, and scatters once. The water's figures are typical and not measured
 at your site, so use the scores to compare arrangements, and not to set an exposure.
 
@@ -221,7 +224,7 @@ results: the table's rows, the printed places and warnings, and all that's drawn
   the blob that's in front, and how glows and their blob mix into a true color.
 - The sheet: that each card has its own picture, unstretched, with its own scores and lamp map, twins
   included. That just the recommended card is marked, and that a highlight keeps its color. The strips'
-  pictures and figures. That the sheet is saved whole or not at all.
+  pictures and figures, "True colors" included. That the sheet is saved whole or not at all.
 - The command: which names count as the same, a tuned arrangement's name, how lamps are numbered, the
   messages and the exit codes.
 

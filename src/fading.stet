@@ -21,12 +21,12 @@ pub data Frame {
   left: Spectrum,  // the share of each band that survives all of its way through the water
 }
 
-// The subject in air, and then by daylight at five depths, of which one is the dive's.
+// The subject's true colors, and then by daylight at five depths, of which one is the dive's.
 pub fn with_depth(dive: Dive, width: Width) -> List<Frame> {
   var by_day = Dive { ..dive, daylight: daylight_lux }
-  in_air = Picture.develop(Scene.in_air(by_day, width).expose([]))
+  true_colors = Picture.of_paint(Scene(dive, width).expose([]))
   var frames: List<Frame> = [
-    Frame { title: "True colors", picture: in_air, left: Spectrum.flat(1) },
+    Frame { title: "True colors", picture: true_colors, left: Spectrum.flat(1) },
   ]
 
   water = Water(dive.murkiness)

@@ -14,7 +14,7 @@ fn redness(frame: Frame) -> F64 {
   F64(middle.red()) / F64(middle.green())
 }
 
-test "a white ball is white in air, and loses its red with depth, even for a night dive" {
+test "a white ball is truly white, and loses its red with depth, even for a night dive" {
   frames = with_depth(Dive { ..night_dive(), murkiness: 0, depth: 12 }, 30)
   expect frames.map(frame => frame.title)
     == ["True colors", "0 m deep", "5 m deep", "12 m deep (this dive)", "30 m deep", "60 m deep"]
@@ -132,7 +132,8 @@ test "a small orange spot on a dark subject, painted or glowing, is orange in th
     dive.glows.push(Glow { at: [0, 0], radius: 0.04, color: orange, nits: 300 })
   }
 
-  expect "{with_depth(dive, 30)[0].picture.pixels[10 * 30 + 15]}" == "#ff8020"
+  // At this width, the whole pixel is inside the part of the glow that's at full strength.
+  expect "{with_depth(dive, 60)[0].picture.pixels[20 * 60 + 30]}" == "#ff8020"
 }
 
 test "a depth with many decimals is given to the millimeter, so that its title fits its card" {

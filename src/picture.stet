@@ -22,6 +22,12 @@ pub fn Picture.develop(exposure: Exposure) -> Picture {
   Picture { width: exposure.width, height: exposure.height, pixels }
 }
 
+// The true colors that Color kept is measured against, on black. No light or metering enters.
+pub fn Picture.of_paint(exposure: Exposure) -> Picture {
+  pixels = exposure.pixels.map(pixel => pixel.paint.to_color())
+  Picture { width: exposure.width, height: exposure.height, pixels }
+}
+
 // Meters for all but the brightest tenth of the subject, unless that would wash out the water.
 fn white_level(exposure: Exposure) -> F64 {
   var levels =

@@ -9,7 +9,7 @@ import ./space { Ray, point }
 import ./specks { Speck, drifting_in }
 import ./spectrum { Rgb, Spectrum, dark }
 import ./subject { Subject }
-import ./water { Water, air }
+import ./water { Water }
 
 // A ray that misses the subject is followed for this many meters, which is far out of sight.
 const horizon = 10_000
@@ -47,11 +47,6 @@ pub spec fn Scene.is_of(self, dive: Dive) -> Bool {
     and identical(@subject, subject)
     and identical(@daylight, @water.daylight_left_at(dive.depth) * dive.daylight)
     and identical(@camera.place, point(0, 0, -dive.distance))
-}
-
-// The same view with the sea taken away.
-pub fn Scene.in_air(dive: Dive, width: Width) -> Scene {
-  Scene { ..Scene(dive, width), water: air, daylight: Spectrum.flat(dive.daylight), specks: [] }
 }
 
 pub fn Scene.beams_of(self, arrangement: Arrangement) -> List<Beam> {

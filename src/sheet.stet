@@ -44,7 +44,7 @@ const gold = "#ffcf5a"
 const coral = "#ff8f7a"
 const card = "#15232d"
 
-const footnote = "Each picture is exposed for its own subject, with no white balance. The maps show the lamps from above. The bars compare what's left of each band of the spectrum, from violet to red."
+const footnote = "Each picture but the true colors is exposed for its own subject, with no white balance. The maps show the lamps from above. The bars compare what's left of each band of the spectrum, from violet to red."
 
 pub fn of(dive: Dive, study: Study, by_depth: [Frame], by_distance: [Frame]) -> Text {
   map = LampMap(dive.distance, study.shots.map(shot => shot.arrangement))

@@ -35,9 +35,6 @@ pub data Water {
   scattering: F64,  // the rate at which specks, large and small, knock light out of a ray
 }
 
-// It fades light too little to see, but not at a rate of 0, since haze is divided by that.
-pub const air = Water { absorption: Spectrum.flat(1e-9), scattering: 0 }
-
 pub fn Water.new(murkiness: Murkiness) -> Water {
   Water {
     absorption: pure_absorption + murk_absorption * murkiness,
