@@ -1079,3 +1079,28 @@ test "a near-black fish is scored by the little light that it sends back" with s
 
   expect_scores(plan_json, expected)
 }
+
+test "a glow on a long fish's flank is scored once" with scenarios {
+  set_time_limit(120s)
+
+  plan_json = """
+    \{
+      "dive": \{
+        "depth": 20, "murkiness": 3, "distance": 1, "daylight": 0,
+        "blobs": [\{ "at": [0.3, 0, 0], "radii": [0.05, 0.05, 0.3], "color": "#000000" }],
+        "glows": [\{ "at": [0.26, 0], "radius": 0.008, "color": "#00ffff", "nits": 60 }]
+      },
+      "arrangements": [\{ "name": "Dark", "lamps": [] }]
+    }
+    """
+
+  expected = """
+    Arrangement  Contrast  Color kept  Haze
+    Dark              6.7       99.3%  0.0%
+
+    Recommended: Dark (contrast 6.7)
+
+    """
+
+  expect_scores(plan_json, expected, 480)
+}

@@ -1,6 +1,7 @@
+import colors
 import math { pi }
 import ./helpers { ball, night_dive, white }
-import ./plan { Blob, Glow, Lamp }
+import ./plan { Blob, Glow, Lamp, Length, Offset }
 import ./water { Depth, Murkiness }
 
 type Meters = F64 where 2 <= it <= 12
@@ -102,4 +103,29 @@ test "a dive is accepted right up to each limit on its shape, and not a millimet
   } else {
     expect Scene(dive, 12) fails Problem { .. }
   }
+}
+
+// How many separate runs of true there are.
+fn runs_in(line: [Bool]) -> Int { line.chunks_by(it => it).count(run => run[0]) }
+
+test "one glow on a blob that's off center is one spot, in its light and in its true color" {
+  (distance, at, radii, glow_at) = each<(Length, [Offset; 3], [Length; 3], [Offset; 2])>(
+    (1, [0.3, 0, 0], [0.05, 0.05, 0.3], [0.26, 0]),
+    (0.3, [0.3, 0, 0], [0.1, 0.1, 0.1], [0.21, 0]),
+    (0.6, [0, -0.15, 0], [0.04, 0.04, 0.25], [0, -0.12]),
+  )
+
+  blobs: List<Blob> = [Blob { at, radii, color: colors.rgb(0, 0, 0) }]
+  glows: List<Glow> = [Glow { at: glow_at, radius: 0.008, color: white, nits: 60 }]
+  scene = Scene(Dive { ..night_dive(), distance, blobs, glows }, 12)
+
+  // This line runs from the middle of the frame to its edge, through the blob.
+  line = List.filled_by(500, step => {
+    along = 0.5 + F64(step) / 1000
+    ray = if at[0] > 0 { scene.camera.ray(along, 0.5) } else { scene.camera.ray(0.5, along) }
+    scene.trace(ray, [], 0.5)
+  })
+
+  expect runs_in(line.map(pixel => pixel.subject.green > 0)) == 1
+  expect runs_in(line.map(pixel => pixel.paint.green > 0)) == 1
 }
