@@ -64,9 +64,24 @@ pub fn Subject.first_hit(self, ray: Ray) -> Hit? {
     identical(hit.place, ray.from + ray.direction * hit.distance)
   }
 
+  // Farther back than its center, the blob that's hit has no glow, in its light or its true color.
+  claim if result is some(hit) {
+    any shape in @shapes {
+      shape.distance_along(ray) == hit.distance
+        and identical(hit.reflectance, shape.reflectance)
+        and if hit.place.z > shape.center.z {
+          hit.glow == dark and identical(hit.true_color, Glowing {}.color_over(shape.reflectance))
+        }
+    }
+  }
+
   if not @is_within_reach(ray) { return none }
   var nearest: Shape? = none, distance = F64.infinity()
   for shape in @shapes {
+    invariant if nearest is some(found) {
+      found.distance_along(ray) == distance and any one in @shapes { identical(one, found) }
+    }
+
     if shape.distance_along(ray) is some(meters) and meters < distance {
       nearest = shape
       distance = meters

@@ -111,7 +111,7 @@ test "a glow on a lure doesn't show again on the body behind it" {
   expect subject.first_hit(from_camera(point(0.12, 0, -0.16)))?.glow == dark
 }
 
-test "from any angle, a glow is seen on just the blob that's in front at that place" (
+test "from any angle, a glow is seen on just the near half of the blob that's in front there" (
   parts: [Part; 3],
 ) {
   // Each blob has a color of its own to tell it by, and the glow is wider than them all.
@@ -124,8 +124,9 @@ test "from any angle, a glow is seen on just the blob that's in front at that pl
       own = blobs.filter(blob => Spectrum.of(blob.color) == seen.reflectance)
       alone = Subject(own, []).first_hit(from_front(seen.place.x, seen.place.y)) else continue
       is_in_front = alone.distance - hit_at(subject, seen.place.x, seen.place.y).distance <= skin
-      expect seen.glow == if is_in_front { Spectrum.flat(8) } else { dark }
-      expect seen.true_color == if is_in_front { Spectrum.flat(1) } else { seen.reflectance }
+      is_painted = is_in_front and seen.place.z <= own[0].at[2]
+      expect seen.glow == if is_painted { Spectrum.flat(8) } else { dark }
+      expect seen.true_color == if is_painted { Spectrum.flat(1) } else { seen.reflectance }
     }
   }
 }
