@@ -22,6 +22,7 @@
 14. After tuning, a lamp and its twin are still exact mirror images.
 15. No file of mine is replaced unless it's empty or begins with `<svg`.
 16. Every lamp in the picture gets its warning, and no other does.
+17. A glow is never on a blob's far half, which is farther back than that blob's center.
 
 ## Other rules that a user would notice
 - A score is rounded to one decimal place before it's compared, so scores that print alike are a tie.

@@ -63,7 +63,7 @@ as in CSS. The camera looks at the subject's center, and zooms to fit it.
 | | `seed` | optional: a whole number that picks another moment in the specks' drift |
 | blobs | `at`, `radii`, `color` | an ellipsoid, placed from the subject's center |
 | | `tilt` | optional: degrees counterclockwise |
-| glows (optional) | `at`, `radius`, `color` | a round patch, painted on the blobs from the front. It makes its own light, and isn't fluorescence |
+| glows (optional) | `at`, `radius`, `color` | a round patch, painted on the blobs from the front, so it's never on a blob's far half. It makes its own light, and isn't fluorescence |
 | | `nits` | how brightly it shines. A phone's screen is some 300 |
 | lamps | `at`, `lumens` | placed from the camera. For a strobe, divide its lumen-seconds by the shutter time |
 | | `aim` | a point from the subject's center, which is the aim if this is left out |
@@ -183,6 +183,8 @@ results: the table's rows, the printed places and warnings, and all that's drawn
   sight that never crosses it, even behind the camera or the subject. That a beam has your lamp's aim,
   angle, lumens and filter, how much glare it gives, and that none comes from behind the camera or the
   subject, are only tested.
+- **No glow on the far half.** Where a ray meets a blob farther back than that blob's center, no glow is
+  in its light or its true color. That a glow does show on the near half is only tested.
 - **Haze never earns a score.** With the subject's own light unchanged, more haze of any color, in any
   pixels, never raises Contrast or Color kept. If none of the subject's own light is in a picture,
   its Color kept is 0.0%. The proofs assume that light is from 0 to 1e30 nits. That it always is, and

@@ -101,8 +101,11 @@ pub fn Subject.first_hit(self, ray: Ray) -> Hit? {
   }
 }
 
-// Patches are painted from the front, so they don't get to a shape where it's behind another.
+// Patches are painted from the front, so they don't get to a shape's far half, or to where it's
+// behind another.
 fn Subject.glowing_at(self, place: Vec3, shape: Shape) -> Glowing {
+  if place.z > shape.center.z { return Glowing {} }
+
   var glowing = Glowing {}
   for patch in @patches {
     strength = patch.strength_at(place)
