@@ -1104,3 +1104,30 @@ test "a glow on a long fish's flank is scored once" with scenarios {
 
   expect_scores(plan_json, expected, 480)
 }
+
+test "a subject that's too small for tuning alone is refused for its reach" with scenarios {
+  set_time_limit(120s)
+
+  plan_json = """
+    \{
+      "dive": \{
+        "depth": 20, "murkiness": 3, "distance": 2, "daylight": 0,
+        "blobs": [
+          \{ "at": [0.17, -0.12, 0], "radii": [0.003, 0.003, 0.003], "color": "#ffffff" },
+          \{ "at": [0.11, 0.06, 0], "radii": [0.003, 0.003, 0.003], "color": "#ffffff" },
+          \{ "at": [0.08, -0.2, 0], "radii": [0.003, 0.003, 0.003], "color": "#ffffff" }
+        ]
+      },
+      "arrangements": [
+        \{ "name": "Arm", "lamps": [\{ "at": [-0.5, 0, 0], "lumens": 2000, "beam": 50, "reach": 0.75 }] }
+      ]
+    }
+    """
+
+  message = `"Arm" has a reach, but tuning needs the subject to show at width 60, and it doesn't. It can be scored without the reach`
+  with_tool(() => {
+    write_file("plan.json", plan_json)
+    expect run_command("plan.json sheet.svg") == refusal(1, message)
+    expect read_file("sheet.svg") is none
+  })
+}
