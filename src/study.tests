@@ -233,3 +233,44 @@ test "a lamp that's aimed at itself is numbered among the written lamps alone" {
     message: `lamps[2] of "Inward" is aimed at itself`,
   }
 }
+
+test "a plan is refused for its first reach just when it would be scored with none" {
+  // A tiny blob falls between the rays at some widths. These are all four ways for that to go.
+  (radius, width, shows, shows_at_60) = each<(Length, Width, Bool, Bool)>(
+    (0.002, 12, false, false),
+    (0.004, 12, false, true),
+    (0.002, 90, true, false),
+    (0.004, 90, true, true),
+  )
+
+  dive = Dive { ..night_dive(), murkiness: 0, blobs: [Blob { ..ball(radius), at: [0.4, 0, 0] }] }
+
+  // The lamp is off, so that it's quick to tune.
+  off = Lamp { at: [0.3, 0, 0], aim: [9, 0, -1.5], lumens: 0, beam: 1 }
+  fixed = List.filled_by(2, n => Arrangement { name: "Trial {n}", lamps: [off] })
+  expect (problem_with(Plan { dive, arrangements: fixed }, width) is none) == shows
+  expect (problem_with(Plan { dive, arrangements: fixed }, 60) is none) == shows_at_60
+
+  has_reach = [each(false, true), each(false, true)]
+  var arrangements = fixed
+  for n in 0..2 {
+    if has_reach[n] { arrangements[n].lamps[0].reach = 0.3 }
+  }
+
+  problem = problem_with(Plan { dive, arrangements }, width)
+  if not shows {
+    expect problem == "the blobs are too small, for how far apart they are, to be seen"
+  } else if not shows_at_60 and has_reach.find(true) is some(first) {
+    expect problem is some(message)
+      and message.starts_with("\"Trial {first}\" has a reach")
+      and message.contains("tuning needs the subject to show at width 60")
+      and message.contains("can be scored without the reach")
+  } else {
+    expect problem is none
+  }
+}
+
+fn problem_with(plan: Plan, width: Width) -> Text? {
+  _ = Study(plan, width) catch problem { return problem.message }
+  none
+}
