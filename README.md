@@ -134,7 +134,9 @@ The twin has to be in an allowed place too, from the start. So a movable pair st
 each side of the camera's center line.
 
 Moves are judged by the contrast that would be printed at width 60, so the advice is the same at any
-width, and the subject has to show at 60. At another width, the tuned row can score below yours.
+width. At another width, the tuned row can score below yours. If the subject shows at your width and
+not at 60, the plan is refused, and the message names the first arrangement that has a reach. It can be
+scored without the reach.
 
 With the sample's fish on four cores, tuning takes about 4 seconds for two movable lamps in an
 arrangement, 20 for four, and a minute for six. A mirrored pair takes about half as long as two lamps.

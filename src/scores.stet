@@ -16,8 +16,6 @@ pub data Scores {
   haze: Percent,      // how much of the light that seems to come from it is really haze
 }
 
-pub const too_sparse = "the blobs are too small, for how far apart they are, to be seen"
-
 // Returns none if the subject isn't in any pixel.
 pub fn Scores.of(exposure: Exposure) -> Scores? {
   // However bright the haze, a subject that sends no light of its own keeps none of its color.

@@ -4,8 +4,10 @@ import ./picture { Picture }
 import ./places { Limits }
 import ./plan { Arrangement, Lamp, Plan, Problem, twin_of, written_out, written_out_joins }
 import ./scene { Scene }
-import ./scores { Scores, first_best, too_sparse }
+import ./scores { Scores, first_best }
 import ./tuning { Tuner }
+
+const too_sparse = "the blobs are too small, for how far apart they are, to be seen"
 
 pub data Shot {
   arrangement: Arrangement,

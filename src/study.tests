@@ -185,7 +185,7 @@ test "a subject that shows at the width asked for, but not at 60, is refused onl
   dive = Dive { ..night_dive(), blobs: [Blob { ..ball(0.001), at: [0.4, 0, 0] }] }
   expect Study(Plan { dive, arrangements: [one_lamp("Arm", 0.3)] }, 480) succeeds
   expect Study(Plan { dive, arrangements: [movable("Arm", 0.3)] }, 480) fails Problem {
-    message: "the blobs are too small, for how far apart they are, to be seen",
+    message: `"Arm" has a reach, but tuning needs the subject to show at width 60, and it doesn't. It can be scored without the reach`,
   }
 }
 

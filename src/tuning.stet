@@ -2,7 +2,7 @@
 import ./places { Limits, shifted }
 import ./plan { Arrangement, Dive, Lamp, Offset, Problem }
 import ./scene { Scene }
-import ./scores { Percent, Scores, too_sparse }
+import ./scores { Percent, Scores }
 
 // Moves are judged at this width whatever the pictures' is, so that the advice is always the same.
 const judging_width = 60
@@ -98,10 +98,18 @@ fn Tuner.trial_of(self, arrangement: Arrangement) -> Trial {
   }
 
   @limits.check(arrangement)
-  scores = Scores.of(@scene.expose(@scene.beams_of(arrangement)))
-    else fail Problem { message: too_sparse }
+  scores =
+    Scores.of(@scene.expose(@scene.beams_of(arrangement))) else fail too_sparse_to_tune(arrangement)
 
   Trial { arrangement, contrast: scores.contrast }
+}
+
+// A study scores an arrangement as written before it's tuned, so only the reach is in the way.
+fn too_sparse_to_tune(arrangement: Arrangement) -> Problem {
+  reason = "tuning needs the subject to show at width {judging_width}, and it doesn't"
+  Problem {
+    message: "\"{arrangement.name}\" has a reach, but {reason}. It can be scored without the reach",
+  }
 }
 
 // Returns none if that would go beyond what a plan may hold.
