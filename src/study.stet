@@ -86,6 +86,9 @@ pub fn Study.new(plan: Plan, width: Width) -> Study {
     shots.push(shoot(scene, tuner.limits, arrangement, is_tuned: false))
     if arrangement.tuned_name() is some(name) {
       tuned = Arrangement { name, lamps: tuner.tune(arrangement) }
+
+      // Each lamp has stayed where it was written, or is in an allowed place.
+      prove every lamp in tuned.lamps { lamp.at[1] <= plan.dive.depth }
       shots.push(shoot(scene, tuner.limits, tuned, is_tuned: true))
     }
   }
