@@ -1,11 +1,9 @@
 import colors
-import ./helpers { ball, is_close, night_dive }
-import ./plan { Arrangement, Blob, Glow, Intensity, Paint }
+import ./helpers { Meters, ball, is_close, night_dive, paint_of }
+import ./plan { Arrangement, Blob, Glow, Intensity }
 import ./spectrum { dark }
 import ./subject { Subject }
 import ./water { Murkiness }
-
-type Meters = F64 where 0.5 <= it <= 20
 
 // How much red there is beside green, in the middle of a picture of a white ball.
 fn redness(frame: Frame) -> F64 {
@@ -147,8 +145,6 @@ test "a near-black, a brown and an orange fish each have their own true color" {
   picture = with_depth(Dive { ..night_dive(), distance: 1, blobs }, 30)[0].picture
   expect "{picture.pixels[10 * 30 + 15]}" == "{color}"
 }
-
-fn paint_of(bytes: [u8; 3]) -> Paint { colors.rgb(bytes[0], bytes[1], bytes[2]) }
 
 fn channels(color: colors.Color) -> [Int; 3] { [color.red(), color.green(), color.blue()] }
 

@@ -1,13 +1,9 @@
-import ./helpers { ball, bands, is_close }
+import ./helpers { ball, bands, beam_of, is_close }
 import ./plan { Lamp }
 import ./space { point }
 
 const camera = point(0, 0, -3)
 const ahead = Ray { from: camera, direction: point(0, 0, 1) }
-
-fn beam_of(lamp: Lamp) -> Beam {
-  Beam.of(lamp, camera) else panic("it's aimed away from itself")
-}
 
 fn mean_glare(ray: Ray, meters: F64, beam: Beam, water: Water, subject: Subject) -> Spectrum {
   var total = dark
@@ -41,7 +37,8 @@ const places: [[F64; 3]; 5] = [[0, 0, 0], [0.1, 0, 0], [-1, 0.5, -0.3], [0.2, 1,
 
 test "glare matches a plain walk along the ray" {
   at = places[each(0..5)]
-  beam = beam_of(Lamp { at: [at[0], at[1], at[2]], lumens: 1000, beam: each(15.0, 90.0, 180.0) })
+  beam =
+    beam_of(Lamp { at: [at[0], at[1], at[2]], lumens: 1000, beam: each(15.0, 90.0, 180.0) }, camera)
   ray = Ray { from: camera, direction: point(each(0.0, 0.1, -0.3), 0, 1).normalize_or_zero() }
   subject = Subject([ball(0.2)], [])
   meters = subject.first_hit(ray)?.distance else 8.0
@@ -50,7 +47,7 @@ test "glare matches a plain walk along the ray" {
 }
 
 test "a ray that stays outside the beam picks up no glare" {
-  beam = beam_of(Lamp { at: [1, 0, 0], aim: [3, 0, 0], lumens: 1e9, beam: 60 })
+  beam = beam_of(Lamp { at: [1, 0, 0], aim: [3, 0, 0], lumens: 1e9, beam: 60 }, camera)
   expect mean_glare(ahead, 50, beam, Water(10), Subject([ball(0.2)], [])) == dark
 }
 
@@ -59,7 +56,7 @@ test "a ray that ends just as it enters a beam never picks up negative glare" {
   subject = Subject([ball(0.2)], [])
   for tenths in 1..40 {
     for width in 5..60 {
-      beam = beam_of(Lamp { at: [F64(tenths) / 10, 0, 1], lumens: 1e9, beam: F64(width) })
+      beam = beam_of(Lamp { at: [F64(tenths) / 10, 0, 1], lumens: 1e9, beam: F64(width) }, camera)
       (enters, _) = crossing(ahead, 50, beam) else panic("it's aimed at a place on the ray")
       for nudge in -3..=3 {
         meters = enters * (1 + F64(nudge) * F64.epsilon())
@@ -70,14 +67,14 @@ test "a ray that ends just as it enters a beam never picks up negative glare" {
 }
 
 test "nor does this one, which a search found, and where light arrives in that backward step" {
-  beam = beam_of(Lamp { at: [-1.1, -0.4, 1.1], lumens: 1e9, beam: 160 })
+  beam = beam_of(Lamp { at: [-1.1, -0.4, 1.1], lumens: 1e9, beam: 160 }, camera)
   expect glare(ahead, 0.6357603378145299, beam, Water(2), Subject([ball(0.2)], []), 0.5) == dark
 }
 
 test "a lamp beside the lens glares far more than one out on an arm" {
   subject = Subject([ball(0.2)], [])
-  beside = beam_of(Lamp { at: [0.1, 0, 0], lumens: 1000 })
-  on_arm = beam_of(Lamp { at: [1, 0, 0], lumens: 1000 })
+  beside = beam_of(Lamp { at: [0.1, 0, 0], lumens: 1000 }, camera)
+  on_arm = beam_of(Lamp { at: [1, 0, 0], lumens: 1000 }, camera)
   expect mean_glare(ahead, 2.8, beside, Water(2), subject).green
     > 10 * mean_glare(ahead, 2.8, on_arm, Water(2), subject).green
 }

@@ -1,13 +1,7 @@
 import colors
-import ./helpers { ball, bands, is_close, white }
+import ./helpers { Meters, ball, bands, beam_of, is_close, white }
 import ./plan { BeamAngle, Blob, Glow, Offset }
 import ./water { Murkiness }
-
-type Meters = F64 where 0.5 <= it <= 20
-
-fn beam_of(lamp: Lamp, camera: Vec3) -> Beam {
-  Beam.of(lamp, camera) else panic("the lamp is aimed away from itself")
-}
 
 // What a camera gets from the nose of a ball of radius 1, which is `meters` away from it.
 fn nose_light(subject: Subject, meters: F64, lamps: [Lamp], water: Water) -> Spectrum {

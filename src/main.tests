@@ -5,6 +5,7 @@ import server/scenarios {
   CommandResult, check_all_or_nothing, main_host, read_file, read_file_bytes, run_command,
   write_file,
 }
+import ./helpers { cannot_tune }
 
 const sample = """
   \{
@@ -1124,10 +1125,9 @@ test "a subject that's too small for tuning alone is refused for its reach" with
     }
     """
 
-  message = `"Arm" has a reach, but tuning needs the subject to show at width 60, and it doesn't. It can be scored without the reach`
   with_tool(() => {
     write_file("plan.json", plan_json)
-    expect run_command("plan.json sheet.svg") == refusal(1, message)
+    expect run_command("plan.json sheet.svg") == refusal(1, cannot_tune("Arm"))
     expect read_file("sheet.svg") is none
   })
 }

@@ -1,7 +1,6 @@
 import ./exposure { Pixel }
+import ./helpers { Nits, rgb }
 import ./spectrum { Spectrum }
-
-type Nits = F64 where 0 <= it <= 1e6
 
 fn developed(pixels: List<Pixel>) -> List<Text> {
   Picture.develop(Exposure { width: pixels.size, height: 1, pixels }).pixels.map(it => "{it}")
@@ -43,8 +42,6 @@ test "a highlight is squeezed alike in each channel, and isn't clipped" {
 }
 
 fn channels(light: Rgb) -> [F64; 3] { [light.red, light.green, light.blue] }
-
-fn rgb(levels: [Nits; 3]) -> Rgb { Rgb { red: levels[0], green: levels[1], blue: levels[2] } }
 
 test "however a spot outshines the rest, it's shown with its own mix of red, green and blue" (
   own: [Nits; 3],

@@ -1,4 +1,4 @@
-import ./helpers { ball }
+import ./helpers { ball, problem_with }
 import ./subject { Subject }
 
 // A meter ahead, this camera sees 30 cm to each side, and 20 cm up and down.
@@ -8,12 +8,8 @@ fn limits_at(depth: Depth) -> Limits {
 
 fn movable(at: [Offset; 3]) -> Lamp { Lamp { at, lumens: 1, reach: 2 } }
 
-fn problem_with(lamps: List<Lamp>, depth: Depth = 10) -> Text {
-  limits_at(depth).check(Arrangement { name: "Arm", lamps }) catch problem {
-    return problem.message
-  }
-
-  "nothing"
+fn problem_placing(lamps: List<Lamp>, depth: Depth = 10) -> Text? {
+  problem_with(() => limits_at(depth).check(Arrangement { name: "Arm", lamps }))
 }
 
 test "a refusal names the arrangement, the lamp and the rule" {
@@ -27,7 +23,7 @@ test "a refusal names the arrangement, the lamp and the rule" {
   )
 
   fixed = Lamp { at: [0.5, 0, 0], lumens: 0 }
-  expect problem_with([fixed, movable(at)], 1) == "lamps[1] of \"Arm\" {rule}"
+  expect problem_placing([fixed, movable(at)], 1) == "lamps[1] of \"Arm\" {rule}"
 }
 
 test "a place exactly at a limit is allowed" {
@@ -43,13 +39,13 @@ test "a place exactly at a limit is allowed" {
     [0.26, 0, 0.7],
   )
 
-  expect problem_with([movable([0.5, 0, 0]), movable(at)], 1) == "nothing"
+  expect problem_placing([movable([0.5, 0, 0]), movable(at)], 1) is none
 }
 
 test "a lamp without a reach has no limits, but a movable one has to keep clear of it" {
   fixed = Lamp { at: [0.001, 0, 0.05], aim: [0.0005, 0, 0], lumens: 1 }
-  expect problem_with([fixed, fixed, movable([0, 0, -0.1])]) == "nothing"
-  expect problem_with([movable([0.1, 0, 0.05]), fixed])
+  expect problem_placing([fixed, fixed, movable([0, 0, -0.1])]) is none
+  expect problem_placing([movable([0.1, 0, 0.05]), fixed])
     == `lamps[0] of "Arm" has to be at least 10 cm from lamps[1]`
 }
 
@@ -66,22 +62,22 @@ test "a twin counts as a lamp for the 10 cm, and is named after the lamp that wa
     ([mirrored(fixed), movable([0, 1, 0]), movable([0, 1.09, 0])], "lamps[1]", "lamps[2]"),
   )
 
-  expect problem_with(lamps) == "{one} of \"Arm\" has to be at least 10 cm from {other}"
+  expect problem_placing(lamps) == "{one} of \"Arm\" has to be at least 10 cm from {other}"
 }
 
 test "a twin may be exactly 10 cm from a lamp, or nearer if neither can move" {
-  expect problem_with([mirrored(movable([0.05, 0.3, 0]))]) == "nothing"
-  expect problem_with([mirrored(movable([-0.4, 0, 0])), movable([0.5, 0, 0])]) == "nothing"
+  expect problem_placing([mirrored(movable([0.05, 0.3, 0]))]) is none
+  expect problem_placing([mirrored(movable([-0.4, 0, 0])), movable([0.5, 0, 0])]) is none
 
   overhead = Lamp { at: [0, 0.3, 0], lumens: 1 }
-  expect problem_with([mirrored(overhead), overhead, movable([0.5, 0, 0])]) == "nothing"
+  expect problem_placing([mirrored(overhead), overhead, movable([0.5, 0, 0])]) is none
 }
 
 test "each part of a movable lamp's at and aim has to be in whole centimeters" {
   var lamp = movable([1, 1, 0])
   (axis, offset) = (each(0..3), each(0.305, -0.3001, 0.30000000000000004, 1e-300))
   if each(false, true) { lamp.at[axis] = offset } else { lamp.aim[axis] = offset }
-  expect problem_with([lamp]).ends_with("in whole centimeters")
+  expect problem_placing([lamp]) is some(message) and message.ends_with("in whole centimeters")
 }
 
 test "every number that has two decimals is in whole centimeters, and shifts end on one" {

@@ -1,3 +1,5 @@
+import ./helpers { problem_with }
+
 const sample = """
   \{
     "dive": \{
@@ -13,9 +15,8 @@ const sample = """
   """
 
 // What's wrong with the sample once one piece of it has been replaced.
-fn problem_with(piece: Str, replacement: Str) -> Text {
-  _ = parse(sample.replace(piece, replacement)) catch problem { return problem.message }
-  "nothing"
+fn problem_replacing(piece: Str, replacement: Str) -> Text? {
+  problem_with(() => parse(sample.replace(piece, replacement)))
 }
 
 test "a plan is read, with defaults for what it leaves out" {
@@ -29,12 +30,13 @@ test "a plan is read, with defaults for what it leaves out" {
 }
 
 test "a mistake is refused, with where it is" {
-  expect problem_with("18", "-1") == `"dive.depth": must be 0 to 11000 meters`
-  expect problem_with("2.5", `"NaN"`) == `"dive.murkiness": must be 0 to 10`
-  expect problem_with("0.2,", "0,") == `"dive.blobs[0].radii[1]": must be 0.001 to 1000 meters`
-  expect problem_with("60", "181") == `"arrangements[0].lamps[0].beam": must be 1 to 180 degrees`
-  expect problem_with("#ff8000", "#ff800080") == `"dive.blobs[0].color": can't be transparent`
-  expect problem_with(`"beam"`, `"baem"`).contains("baem")
+  expect problem_replacing("18", "-1") == `"dive.depth": must be 0 to 11000 meters`
+  expect problem_replacing("2.5", `"NaN"`) == `"dive.murkiness": must be 0 to 10`
+  expect problem_replacing("0.2,", "0,") == `"dive.blobs[0].radii[1]": must be 0.001 to 1000 meters`
+  expect problem_replacing("60", "181")
+    == `"arrangements[0].lamps[0].beam": must be 1 to 180 degrees`
+  expect problem_replacing("#ff8000", "#ff800080") == `"dive.blobs[0].color": can't be transparent`
+  expect problem_replacing(`"beam"`, `"baem"`) is some(message) and message.contains("baem")
 }
 
 test "a reach is a length like any other, and makes its lamp movable" {
@@ -42,10 +44,10 @@ test "a reach is a length like any other, and makes its lamp movable" {
 
   lamp = parse(sample.replace(`"beam"`, `"reach"`)).arrangements[0].lamps[0]
   expect lamp.reach == 60 and lamp.is_movable()
-  expect problem_with(`"beam": 60`, `"reach": ` + each("0", "-1", "1000.1", `"NaN"`))
+  expect problem_replacing(`"beam": 60`, `"reach": ` + each("0", "-1", "1000.1", `"NaN"`))
     == `"arrangements[0].lamps[0].reach": must be 0.001 to 1000 meters`
-  expect problem_with(`"beam": 60`, `"reach": null`)
-    == problem_with(`"beam": 60`, `"beam": null`).replace("beam", "reach")
+  expect problem_replacing(`"beam": 60`, `"beam": null`) is some(message)
+    and problem_replacing(`"beam": 60`, `"reach": null`) == message.replace("beam", "reach")
 }
 
 test "mirror is true or false, and false is the same as leaving it out" {
@@ -53,9 +55,9 @@ test "mirror is true or false, and false is the same as leaving it out" {
   expect parse(sample.replace(`"beam"`, `"mirror": false, "beam"`)) == parse(sample)
 
   other = each(`"yes"`, `"true"`, `""`, "1", "0", "[true]", `{}`)
-  expect problem_with(`"beam": 60`, `"mirror": ` + other)
+  expect problem_replacing(`"beam": 60`, `"mirror": ` + other)
     == `"arrangements[0].lamps[0].mirror": must be true or false`
-  expect problem_with(`"beam": 60`, `"mirror": null`)
+  expect problem_replacing(`"beam": 60`, `"mirror": null`)
     == `"arrangements[0].lamps[0].mirror": is null`
 }
 
@@ -72,8 +74,8 @@ test "a twin comes right after its lamp, with left and right swapped, and has no
 }
 
 test "a name has to tell its arrangement from the others" {
-  expect problem_with("None", "left ") == `two arrangements are named "left "`
-  expect problem_with("None", each(" ", `a\nb`))
+  expect problem_replacing("None", "left ") == `two arrangements are named "left "`
+  expect problem_replacing("None", each(" ", `a\nb`))
     == `"arrangements[1].name": must be one line of text, and not blank`
 }
 
@@ -89,7 +91,7 @@ test "a tuned name can't read the same as another, whichever is listed first" {
   }
 
   // An arrangement with no lamp to move isn't tuned, so that name is free.
-  expect problem_with("None", "Left (tuned)") == "nothing"
+  expect problem_replacing("None", "Left (tuned)") is none
 }
 
 // Each row has ways to type what's read as one thing. The second "a" is Cyrillic.
@@ -115,9 +117,9 @@ const invisibles: List<Text> = [
 
 test "a name of nothing but invisible characters and spaces is blank" {
   (hidden, space) = (each(invisibles), each(spellings[0] + [""]))
-  expect problem_with("None", hidden + space + hidden)
+  expect problem_replacing("None", hidden + space + hidden)
     == `"arrangements[1].name": must be one line of text, and not blank`
-  expect problem_with("None", hidden + space + "." + hidden) == "nothing"
+  expect problem_replacing("None", hidden + space + "." + hidden) is none
 }
 
 type Row = Int where 0 <= it < 5

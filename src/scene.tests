@@ -4,7 +4,6 @@ import ./helpers { ball, night_dive, white }
 import ./plan { Blob, Glow, Lamp, Length, Offset }
 import ./water { Depth, Murkiness }
 
-type Meters = F64 where 2 <= it <= 12
 type Millimeters = Int where 1 <= it <= 400_000
 
 fn exposed(dive: Dive, lamps: List<Lamp>) -> Exposure {
@@ -24,10 +23,13 @@ test "a lamp on the left lights the left of the subject" {
   expect row[11].subject.green > 3 * row[18].subject.green
 }
 
+// In meters. From 2 m on, a lamp is as good as a point.
+type LongTrip = F64 where 2 <= it <= 12
+
 // The ball is so small that all of its middle pixel is about as far away as its center is.
 test "in a whole exposure, lamp light has faded on both trips" (
-  out: Meters,
-  back: Meters,
+  out: LongTrip,
+  back: LongTrip,
   murkiness: Murkiness,
 ) {
   dive = Dive { ..night_dive(), murkiness, distance: back, blobs: [ball(0.001)] }

@@ -1,9 +1,8 @@
-type Nits = F64 where 0 <= it <= 1e6
+import ./helpers { Nits, rgb }
+
 type Reflectance = F64 where 0 <= it <= 1
 type Quarters = Int where 0 <= it <= 4
 data Sample { own: [Nits; 3], haze: [Nits; 3], paint: [Reflectance; 3], covered: Quarters }
-
-fn rgb(levels: [F64]) -> Rgb { Rgb { red: levels[0], green: levels[1], blue: levels[2] } }
 
 // Open water, a pixel on the subject's edge or one inside it.
 fn Sample.pixel(self) -> Pixel {

@@ -1,4 +1,4 @@
-import ./helpers { ball, bands, is_close, night_dive }
+import ./helpers { ball, bands, beam_of, is_close, night_dive }
 import ./plan { Lamp }
 import ./water { Murkiness }
 
@@ -6,9 +6,8 @@ import ./water { Murkiness }
 fn light_ahead(meters: F64, lamp: Lamp, water: Water) -> Spectrum {
   subject = Subject([ball(0.2)], [])
   camera = Camera(subject, 2, 60)
-  beam = Beam.of(lamp, camera.place) else panic("it's aimed away from itself")
   speck = Speck { across: 0.5, down: 0.5, meters, coverage: 0.001, radius: 0.01 }
-  speck.light(camera, [beam], dark, water, subject)
+  speck.light(camera, [beam_of(lamp, camera.place)], dark, water, subject)
 }
 
 test "a seed picks the specks" (seed: Int) {

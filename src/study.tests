@@ -1,6 +1,6 @@
 import colors
-import ./helpers { ball, night_dive, white }
-import ./plan { BeamAngle, Blob, Dive, Glow, Intensity, Lamp, Length, Offset, Paint }
+import ./helpers { ball, cannot_tune, night_dive, paint_of, problem_with, white }
+import ./plan { BeamAngle, Blob, Dive, Glow, Intensity, Lamp, Length, Offset }
 import ./water { Depth, Murkiness }
 
 fn one_lamp(name: Str, right: Offset) -> Arrangement {
@@ -61,10 +61,8 @@ test "a lamp that lights nothing in view leaves every speck where it was" (seed:
 
 // A beam that crosses the view in front of the night dive's ball, and lights only water.
 fn stray_lamp(lumens: Intensity, gel: [u8; 3]) -> Lamp {
-  Lamp { at: [-0.5, 0, 0.5], aim: [1, 0, -1], lumens, beam: 40, filter: color_of(gel) }
+  Lamp { at: [-0.5, 0, 0.5], aim: [1, 0, -1], lumens, beam: 40, filter: paint_of(gel) }
 }
-
-fn color_of(bytes: [u8; 3]) -> Paint { colors.rgb(bytes[0], bytes[1], bytes[2]) }
 
 test "adding a lamp that lights only water never earns more contrast or color" (
   depth: u8,
@@ -75,7 +73,7 @@ test "adding a lamp that lights only water never earns more contrast or color" (
   nits: Intensity,
   lumens: [Intensity; 2],
 ) {
-  blobs: List<Blob> = [Blob { ..ball(0.2), color: color_of(paint) }]
+  blobs: List<Blob> = [Blob { ..ball(0.2), color: paint_of(paint) }]
   glows: List<Glow> = [Glow { at: [0, 0], radius: 0.1, color: white, nits }]
   dive = Dive { ..night_dive(), depth: F64(depth), murkiness, daylight, blobs, glows }
   arm = Lamp { at: [0.7, 0, 0], lumens: lumens[0] }
@@ -97,7 +95,7 @@ test "at night, a subject that no lamp reaches keeps none of its color" (
   gel: [u8; 3],
   lumens: Intensity,
 ) {
-  dive = Dive { ..night_dive(), murkiness, blobs: [Blob { ..ball(0.2), color: color_of(paint) }] }
+  dive = Dive { ..night_dive(), murkiness, blobs: [Blob { ..ball(0.2), color: paint_of(paint) }] }
   study = study_of([Arrangement { name: "Stray", lamps: [stray_lamp(lumens, gel)] }], dive)
   expect study.best().scores.color == 0
 }
@@ -185,7 +183,7 @@ test "a subject that shows at the width asked for, but not at 60, is refused onl
   dive = Dive { ..night_dive(), blobs: [Blob { ..ball(0.001), at: [0.4, 0, 0] }] }
   expect Study(Plan { dive, arrangements: [one_lamp("Arm", 0.3)] }, 480) succeeds
   expect Study(Plan { dive, arrangements: [movable("Arm", 0.3)] }, 480) fails Problem {
-    message: `"Arm" has a reach, but tuning needs the subject to show at width 60, and it doesn't. It can be scored without the reach`,
+    message: cannot_tune("Arm"),
   }
 }
 
@@ -213,7 +211,7 @@ test "a mirrored lamp gets the scores and the picture of the two written out" (
     aim: [F64(side * Int(aim_x)) / 500, F64(aim_y) / 500, F64(aim_z) / 500],
     lumens: 2000,
     beam,
-    filter: color_of(gel),
+    filter: paint_of(gel),
   }) else panic("there are two")
 
   fill = Lamp { at: [0.1, 0.3, 0], lumens: 300, beam: 20 }
@@ -248,8 +246,8 @@ test "a plan is refused for its first reach just when it would be scored with no
   // The lamp is off, so that it's quick to tune.
   off = Lamp { at: [0.3, 0, 0], aim: [9, 0, -1.5], lumens: 0, beam: 1 }
   fixed = List.filled_by(2, n => Arrangement { name: "Trial {n}", lamps: [off] })
-  expect (problem_with(Plan { dive, arrangements: fixed }, width) is none) == shows
-  expect (problem_with(Plan { dive, arrangements: fixed }, 60) is none) == shows_at_60
+  expect (problem_with(() => Study(Plan { dive, arrangements: fixed }, width)) is none) == shows
+  expect (problem_with(() => Study(Plan { dive, arrangements: fixed }, 60)) is none) == shows_at_60
 
   has_reach = [each(false, true), each(false, true)]
   var arrangements = fixed
@@ -257,20 +255,12 @@ test "a plan is refused for its first reach just when it would be scored with no
     if has_reach[n] { arrangements[n].lamps[0].reach = 0.3 }
   }
 
-  problem = problem_with(Plan { dive, arrangements }, width)
+  problem = problem_with(() => Study(Plan { dive, arrangements }, width))
   if not shows {
     expect problem == "the blobs are too small, for how far apart they are, to be seen"
   } else if not shows_at_60 and has_reach.find(true) is some(first) {
-    expect problem is some(message)
-      and message.starts_with("\"Trial {first}\" has a reach")
-      and message.contains("tuning needs the subject to show at width 60")
-      and message.contains("can be scored without the reach")
+    expect problem == cannot_tune("Trial {first}")
   } else {
     expect problem is none
   }
-}
-
-fn problem_with(plan: Plan, width: Width) -> Text? {
-  _ = Study(plan, width) catch problem { return problem.message }
-  none
 }

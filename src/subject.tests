@@ -1,5 +1,5 @@
 import colors
-import ./helpers { ball, bands, white }
+import ./helpers { ball, bands, paint_of, white }
 import ./plan { Intensity, Length, Offset, Tilt }
 
 // A blob that's small enough, and near enough to the others, for a ray to meet several.
@@ -171,8 +171,7 @@ test "a glow that gives no light counts as if it were left out" {
 data Spot { at: [Near; 2], radius: Small, color: [u8; 3], nits: Intensity }
 
 fn Spot.glow(self) -> Glow {
-  color = colors.rgb(@color[0], @color[1], @color[2])
-  Glow { at: [@at[0], @at[1]], radius: @radius, color, nits: @nits }
+  Glow { at: [@at[0], @at[1]], radius: @radius, color: paint_of(@color), nits: @nits }
 }
 
 // Each glow's strength is read off the light that it gives alone, as a white glow of 1 nit.
@@ -181,7 +180,7 @@ test "the true color is the glows' and the blob's by strength, and the light is 
   paint: [u8; 3],
   through: [Near; 2],
 ) {
-  blob = Blob { ..ball(1), color: colors.rgb(paint[0], paint[1], paint[2]) }
+  blob = Blob { ..ball(1), color: paint_of(paint) }
   glows = spots.map(spot => spot.glow())
   shining = glows.filter(glow => glow.nits != 0 and glow.color != colors.rgb(0, 0, 0))
   strengths = shining.map(glow => {

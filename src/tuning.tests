@@ -1,4 +1,4 @@
-import ./helpers { ball, night_dive }
+import ./helpers { ball, cannot_tune, night_dive }
 import ./plan { Blob }
 
 const dive = Dive { ..night_dive(), murkiness: 1, daylight: 300 }
@@ -171,6 +171,6 @@ test "a move that would aim a lamp at itself, or past 1000 m, is left out" {
 test "a subject that doesn't show at width 60 can't be tuned" {
   sparse = Dive { ..dive, blobs: [Blob { ..ball(0.001), at: [9, 0, 0] }] }
   expect Tuner(sparse).tune(arm([Lamp { at: [0.3, 0, 0], lumens: 1, reach: 1 }])) fails Problem {
-    message: `"Arm" has a reach, but tuning needs the subject to show at width 60, and it doesn't. It can be scored without the reach`,
+    message: cannot_tune("Arm"),
   }
 }
