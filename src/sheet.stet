@@ -42,7 +42,7 @@ const ink = "#e9f1f5"
 const faint_ink = "#93a7b3"
 const gold = "#ffcf5a"
 const coral = "#ff8f7a"
-const card = "#15232d"
+pub const card = "#15232d"
 
 const footnote = "Each picture but the true colors is exposed for its own subject, with no white balance. The maps show the lamps from above. The bars compare what's left of each band of the spectrum, from violet to red."
 
