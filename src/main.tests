@@ -5,6 +5,7 @@ import server/scenarios {
   CommandResult, check_all_or_nothing, main_host, read_file, read_file_bytes, run_command,
   write_file,
 }
+import ./end_to_end/plans { TypedDive, blob, fish_at_night, fish_by_day, glow, lopsided_fish }
 import ./helpers { cannot_tune }
 
 const sample = """
@@ -134,23 +135,17 @@ fn expect_scores(plan_json: Str, expected: Str, width: Int = 60) {
 }
 
 test "at night, glare is no color kept, even where it's the fish's own color" with scenarios {
-  plan_json = """
-    \{
-      "dive": \{
-        "depth": 20, "murkiness": 6, "distance": 4, "daylight": 0,
-        "blobs": [\{ "at": [0, 0, 0], "radii": [0.3, 0.15, 0.1], "color": "#c0c0c0" }]
-      },
-      "arrangements": [
-        \{ "name": "Lens", "lamps": [\{ "at": [0, 0.1, 0], "lumens": 5000 }] },
-        \{ "name": "Arms", "lamps": [
-          \{ "at": [-1, 0.2, 0], "lumens": 2500, "beam": 40 },
-          \{ "at": [1, 0.2, 0], "lumens": 2500, "beam": 40 }
-        ] },
-        \{ "name": "Misses", "lamps": [
-          \{ "at": [-0.5, 0, 0.5], "lumens": 5000, "aim": [1, 0, -3.5], "beam": 60 }
-        ] }
-      ]
-    }
+  dive = TypedDive { murkiness: 6, distance: 4, blobs: [blob("#c0c0c0", [0.3, 0.15, 0.1])] }
+
+  arrangements = """
+    \{ "name": "Lens", "lamps": [\{ "at": [0, 0.1, 0], "lumens": 5000 }] },
+    \{ "name": "Arms", "lamps": [
+      \{ "at": [-1, 0.2, 0], "lumens": 2500, "beam": 40 },
+      \{ "at": [1, 0.2, 0], "lumens": 2500, "beam": 40 }
+    ] },
+    \{ "name": "Misses", "lamps": [
+      \{ "at": [-0.5, 0, 0.5], "lumens": 5000, "aim": [1, 0, -3.5], "beam": 60 }
+    ] }
     """
 
   expected = """
@@ -163,23 +158,22 @@ test "at night, glare is no color kept, even where it's the fish's own color" wi
 
     """
 
-  expect_scores(plan_json, expected)
+  expect_scores(dive.plan(arrangements), expected)
 }
 
 test "by day, a lamp that lights only water dilutes the color" with scenarios {
-  plan_json = """
-    \{
-      "dive": \{
-        "depth": 20, "murkiness": 2, "distance": 2, "daylight": 20000,
-        "blobs": [\{ "at": [0, 0, 0], "radii": [0.2, 0.1, 0.1], "color": "#ff8000" }]
-      },
-      "arrangements": [
-        \{ "name": "No lamps", "lamps": [] },
-        \{ "name": "Misses", "lamps": [
-          \{ "at": [-0.5, 0, 0.5], "lumens": 20000, "aim": [1, 0, -1.5], "beam": 60 }
-        ] }
-      ]
-    }
+  dive = TypedDive {
+    murkiness: 2,
+    distance: 2,
+    daylight: 20_000,
+    blobs: [blob("#ff8000", [0.2, 0.1, 0.1])],
+  }
+
+  arrangements = """
+    \{ "name": "No lamps", "lamps": [] },
+    \{ "name": "Misses", "lamps": [
+      \{ "at": [-0.5, 0, 0.5], "lumens": 20000, "aim": [1, 0, -1.5], "beam": 60 }
+    ] }
     """
 
   expected = """
@@ -191,24 +185,22 @@ test "by day, a lamp that lights only water dilutes the color" with scenarios {
 
     """
 
-  expect_scores(plan_json, expected)
+  expect_scores(dive.plan(arrangements), expected)
 }
 
 test "a glow counts as the subject's own color, and glare dilutes it" with scenarios {
-  plan_json = """
-    \{
-      "dive": \{
-        "depth": 300, "murkiness": 1, "distance": 1, "daylight": 0,
-        "blobs": [\{ "at": [0, 0, 0], "radii": [0.1, 0.1, 0.1], "color": "#40e0d0" }],
-        "glows": [\{ "at": [0, 0], "radius": 0.08, "color": "#00ffff", "nits": 50 }]
-      },
-      "arrangements": [
-        \{ "name": "Glow alone", "lamps": [] },
-        \{ "name": "Misses", "lamps": [
-          \{ "at": [-0.5, 0, 0.2], "lumens": 3000, "aim": [1, 0, -0.8], "beam": 40 }
-        ] }
-      ]
-    }
+  dive = TypedDive {
+    depth: 300,
+    murkiness: 1,
+    blobs: [blob("#40e0d0", [0.1, 0.1, 0.1])],
+    glows: [glow("#00ffff", at: [0, 0], radius: 0.08, nits: 50)],
+  }
+
+  arrangements = """
+    \{ "name": "Glow alone", "lamps": [] },
+    \{ "name": "Misses", "lamps": [
+      \{ "at": [-0.5, 0, 0.2], "lumens": 3000, "aim": [1, 0, -0.8], "beam": 40 }
+    ] }
     """
 
   expected = """
@@ -220,25 +212,25 @@ test "a glow counts as the subject's own color, and glare dilutes it" with scena
 
     """
 
-  expect_scores(plan_json, expected)
+  expect_scores(dive.plan(arrangements), expected)
 }
 
 test "two colors are kept better under an arm than beside the lens" with scenarios {
-  plan_json = """
-    \{
-      "dive": \{
-        "depth": 18, "murkiness": 4, "distance": 1.5, "daylight": 5000,
-        "blobs": [
-          \{ "at": [0, 0, 0], "radii": [0.2, 0.12, 0.06], "color": "#f0402a" },
-          \{ "at": [0.24, 0, 0], "radii": [0.08, 0.08, 0.02], "color": "#ffc928" }
-        ]
-      },
-      "arrangements": [
-        \{ "name": "Lens", "lamps": [\{ "at": [0, 0.12, 0], "lumens": 12000 }] },
-        \{ "name": "Arm", "lamps": [\{ "at": [-0.7, 0.25, 0], "lumens": 6000, "beam": 60 }] },
-        \{ "name": "Twin", "lamps": [\{ "at": [-0.7, 0.25, 0], "lumens": 6000, "beam": 60 }] }
-      ]
-    }
+  dive = TypedDive {
+    depth: 18,
+    murkiness: 4,
+    distance: 1.5,
+    daylight: 5000,
+    blobs: [
+      blob("#f0402a", [0.2, 0.12, 0.06]),
+      blob("#ffc928", [0.08, 0.08, 0.02], at: [0.24, 0, 0]),
+    ],
+  }
+
+  arrangements = """
+    \{ "name": "Lens", "lamps": [\{ "at": [0, 0.12, 0], "lumens": 12000 }] },
+    \{ "name": "Arm", "lamps": [\{ "at": [-0.7, 0.25, 0], "lumens": 6000, "beam": 60 }] },
+    \{ "name": "Twin", "lamps": [\{ "at": [-0.7, 0.25, 0], "lumens": 6000, "beam": 60 }] }
     """
 
   expected = """
@@ -251,23 +243,17 @@ test "two colors are kept better under an arm than beside the lens" with scenari
 
     """
 
-  expect_scores(plan_json, expected)
+  expect_scores(dive.plan(arrangements), expected)
 }
 
 test "a gel can win on contrast while it loses color" with scenarios {
-  plan_json = """
-    \{
-      "dive": \{
-        "depth": 15, "murkiness": 3, "distance": 0.5, "daylight": 0,
-        "blobs": [\{ "at": [0, 0, 0], "radii": [0.06, 0.03, 0.03], "color": "#c020c0" }]
-      },
-      "arrangements": [
-        \{ "name": "White", "lamps": [\{ "at": [-0.3, 0.1, 0], "lumens": 3000 }] },
-        \{ "name": "Red gel", "lamps": [
-          \{ "at": [-0.3, 0.1, 0], "lumens": 3000, "filter": "#ff0000" }
-        ] }
-      ]
-    }
+  dive = TypedDive { depth: 15, distance: 0.5, blobs: [blob("#c020c0", [0.06, 0.03, 0.03])] }
+
+  arrangements = """
+    \{ "name": "White", "lamps": [\{ "at": [-0.3, 0.1, 0], "lumens": 3000 }] },
+    \{ "name": "Red gel", "lamps": [
+      \{ "at": [-0.3, 0.1, 0], "lumens": 3000, "filter": "#ff0000" }
+    ] }
     """
 
   expected = """
@@ -279,25 +265,23 @@ test "a gel can win on contrast while it loses color" with scenarios {
 
     """
 
-  expect_scores(plan_json, expected)
+  expect_scores(dive.plan(arrangements), expected)
 }
 
 test "a black lanternfish keeps its glows' color, until a lamp washes it out" with scenarios {
-  plan_json = """
-    \{
-      "dive": \{
-        "depth": 300, "murkiness": 1, "distance": 1, "daylight": 0,
-        "blobs": [\{ "at": [0, 0, 0], "radii": [0.15, 0.06, 0.04], "color": "#000000" }],
-        "glows": [
-          \{ "at": [-0.06, 0], "radius": 0.03, "color": "#00ffff", "nits": 50 },
-          \{ "at": [0.06, 0], "radius": 0.03, "color": "#00ffff", "nits": 50 }
-        ]
-      },
-      "arrangements": [
-        \{ "name": "No lamps", "lamps": [] },
-        \{ "name": "Arm", "lamps": [\{ "at": [-0.6, 0.2, 0], "lumens": 2000, "beam": 50 }] }
-      ]
-    }
+  dive = TypedDive {
+    depth: 300,
+    murkiness: 1,
+    blobs: [blob("#000000", [0.15, 0.06, 0.04])],
+    glows: [
+      glow("#00ffff", at: [-0.06, 0], radius: 0.03, nits: 50),
+      glow("#00ffff", at: [0.06, 0], radius: 0.03, nits: 50),
+    ],
+  }
+
+  arrangements = """
+    \{ "name": "No lamps", "lamps": [] },
+    \{ "name": "Arm", "lamps": [\{ "at": [-0.6, 0.2, 0], "lumens": 2000, "beam": 50 }] }
     """
 
   expected = """
@@ -309,27 +293,25 @@ test "a black lanternfish keeps its glows' color, until a lamp washes it out" wi
 
     """
 
-  expect_scores(plan_json, expected)
+  expect_scores(dive.plan(arrangements), expected)
 }
 
 test "overlapping glows share the true color, and an unlit one has no part in it" with scenarios {
-  plan_json = """
-    \{
-      "dive": \{
-        "depth": 40, "murkiness": 2, "distance": 1, "daylight": 0,
-        "blobs": [\{ "at": [0, 0, 0], "radii": [0.15, 0.08, 0.05], "color": "#e03020" }],
-        "glows": [
-          \{ "at": [-0.06, 0], "radius": 0.06, "color": "#00ff40", "nits": 20 },
-          \{ "at": [-0.02, 0], "radius": 0.06, "color": "#2040ff", "nits": 60 },
-          \{ "at": [0.09, 0], "radius": 0.04, "color": "#ffffff", "nits": 0 }
-        ]
-      },
-      "arrangements": [
-        \{ "name": "No lamps", "lamps": [] },
-        \{ "name": "Dim", "lamps": [\{ "at": [-0.6, 0.2, 0], "lumens": 120, "beam": 50 }] },
-        \{ "name": "Bright", "lamps": [\{ "at": [-0.6, 0.2, 0], "lumens": 8000, "beam": 50 }] }
-      ]
-    }
+  dive = TypedDive {
+    depth: 40,
+    murkiness: 2,
+    blobs: [blob("#e03020", [0.15, 0.08, 0.05])],
+    glows: [
+      glow("#00ff40", at: [-0.06, 0], radius: 0.06, nits: 20),
+      glow("#2040ff", at: [-0.02, 0], radius: 0.06, nits: 60),
+      glow("#ffffff", at: [0.09, 0], radius: 0.04, nits: 0),
+    ],
+  }
+
+  arrangements = """
+    \{ "name": "No lamps", "lamps": [] },
+    \{ "name": "Dim", "lamps": [\{ "at": [-0.6, 0.2, 0], "lumens": 120, "beam": 50 }] },
+    \{ "name": "Bright", "lamps": [\{ "at": [-0.6, 0.2, 0], "lumens": 8000, "beam": 50 }] }
     """
 
   expected = """
@@ -342,25 +324,24 @@ test "overlapping glows share the true color, and an unlit one has no part in it
 
     """
 
-  expect_scores(plan_json, expected)
+  expect_scores(dive.plan(arrangements), expected)
 }
 
 test "a glow on a lure is no part of the true color of the body behind it" with scenarios {
-  plan_json = """
-    \{
-      "dive": \{
-        "depth": 500, "murkiness": 0, "distance": 0.5, "daylight": 0,
-        "blobs": [
-          \{ "at": [0, 0, 0], "radii": [0.15, 0.1, 0.04], "color": "#604020" },
-          \{ "at": [0.07, 0.03, -0.15], "radii": [0.025, 0.025, 0.025], "color": "#202020" }
-        ],
-        "glows": [\{ "at": [0.07, 0.03], "radius": 0.024, "color": "#4080ff", "nits": 200 }]
-      },
-      "arrangements": [
-        \{ "name": "No lamps", "lamps": [] },
-        \{ "name": "Arm", "lamps": [\{ "at": [-0.6, 0.2, 0], "lumens": 1000, "beam": 50 }] }
-      ]
-    }
+  dive = TypedDive {
+    depth: 500,
+    murkiness: 0,
+    distance: 0.5,
+    blobs: [
+      blob("#604020", [0.15, 0.1, 0.04]),
+      blob("#202020", [0.025, 0.025, 0.025], at: [0.07, 0.03, -0.15]),
+    ],
+    glows: [glow("#4080ff", at: [0.07, 0.03], radius: 0.024, nits: 200)],
+  }
+
+  arrangements = """
+    \{ "name": "No lamps", "lamps": [] },
+    \{ "name": "Arm", "lamps": [\{ "at": [-0.6, 0.2, 0], "lumens": 1000, "beam": 50 }] }
     """
 
   expected = """
@@ -372,23 +353,23 @@ test "a glow on a lure is no part of the true color of the body behind it" with 
 
     """
 
-  expect_scores(plan_json, expected)
+  expect_scores(dive.plan(arrangements), expected)
 }
 
 test "a lamp right at the surface is scored" with scenarios {
-  plan_json = """
-    \{
-      "dive": \{
-        "depth": 0.5, "murkiness": 2, "distance": 2, "daylight": 500,
-        "blobs": [\{ "at": [0, 0, 0], "radii": [0.15, 0.08, 0.05], "color": "#ff8000" }]
-      },
-      "arrangements": [
-        \{ "name": "At the surface", "lamps": [
-          \{ "at": [-0.6, 0.5, 0], "lumens": 3000, "beam": 50 }
-        ] },
-        \{ "name": "Below", "lamps": [\{ "at": [-0.6, -1, 0], "lumens": 3000, "beam": 50 }] }
-      ]
-    }
+  dive = TypedDive {
+    depth: 0.5,
+    murkiness: 2,
+    distance: 2,
+    daylight: 500,
+    blobs: [blob("#ff8000", [0.15, 0.08, 0.05])],
+  }
+
+  arrangements = """
+    \{ "name": "At the surface", "lamps": [
+      \{ "at": [-0.6, 0.5, 0], "lumens": 3000, "beam": 50 }
+    ] },
+    \{ "name": "Below", "lamps": [\{ "at": [-0.6, -1, 0], "lumens": 3000, "beam": 50 }] }
     """
 
   expected = """
@@ -400,62 +381,49 @@ test "a lamp right at the surface is scored" with scenarios {
 
     """
 
-  expect_scores(plan_json, expected)
+  expect_scores(dive.plan(arrangements), expected)
 }
 
 test "a lamp above the surface is refused, and nothing is saved or printed" with scenarios {
-  plan_json = """
-    \{
-      "dive": \{
-        "depth": 0.5, "murkiness": 2, "distance": 2, "daylight": 500,
-        "blobs": [\{ "at": [0, 0, 0], "radii": [0.15, 0.08, 0.05], "color": "#ff8000" }]
-      },
-      "arrangements": [
-        \{ "name": "Low", "lamps": [\{ "at": [-0.6, 0.2, 0], "lumens": 3000, "beam": 50 }] },
-        \{ "name": "High", "lamps": [
-          \{ "at": [-0.6, 0.2, 0], "lumens": 3000, "beam": 50 },
-          \{ "at": [-0.6, {each("0.501", "3")}, 0], "lumens": {each(3000, 0)}, "beam": 50 }
-        ] }
-      ]
-    }
+  dive = TypedDive {
+    depth: 0.5,
+    murkiness: 2,
+    distance: 2,
+    daylight: 500,
+    blobs: [blob("#ff8000", [0.15, 0.08, 0.05])],
+  }
+
+  arrangements = """
+    \{ "name": "Low", "lamps": [\{ "at": [-0.6, 0.2, 0], "lumens": 3000, "beam": 50 }] },
+    \{ "name": "High", "lamps": [
+      \{ "at": [-0.6, 0.2, 0], "lumens": 3000, "beam": 50 },
+      \{ "at": [-0.6, {each("0.501", "3")}, 0], "lumens": {each(3000, 0)}, "beam": 50 }
+    ] }
     """
 
-  with_tool(() => {
-    write_file("plan.json", plan_json)
-    expect run_command("plan.json sheet.svg --width 60")
-      == refusal(1, `lamps[1] of "High" is above the surface`)
-    expect read_file("sheet.svg") is none
-  })
+  expect_refused(dive.plan(arrangements), `lamps[1] of "High" is above the surface`)
 }
 
 test "two names that look the same are refused" with scenarios {
   twin = each("Two  arms", "two\u{a0}ar\u{200b}ms")
-  with_tool(() => {
-    write_file("plan.json", sample.replace("Arm", "Two arms").replace("Twin", twin))
-    expect run_command("plan.json sheet.svg --width 60")
-      == refusal(1, "two arrangements are named \"{twin}\"")
-    expect read_file("sheet.svg") is none
-  })
+  expect_refused(
+    sample.replace("Arm", "Two arms").replace("Twin", twin),
+    "two arrangements are named \"{twin}\"",
+  )
 }
 
 test "names that differ only at the end of a long line are printed whole" with scenarios {
-  plan_json = """
-    \{
-      "dive": \{
-        "depth": 10, "murkiness": 2, "distance": 1, "daylight": 0,
-        "blobs": [\{ "at": [0, 0, 0], "radii": [0.15, 0.08, 0.05], "color": "#ff8000" }]
-      },
-      "arrangements": [
-        \{ "name": "Two strobes on long arms, aimed in", "lamps": [
-          \{ "at": [-0.7, 0.25, 0], "aim": [0, 0.1, 0], "lumens": 6000, "beam": 70 },
-          \{ "at": [0.7, 0.25, 0], "aim": [0, 0.1, 0], "lumens": 6000, "beam": 70 }
-        ] },
-        \{ "name": "Two strobes on long arms, aimed out", "lamps": [
-          \{ "at": [-0.7, 0.25, 0], "aim": [-0.3, 0.1, 0], "lumens": 6000, "beam": 70 },
-          \{ "at": [0.7, 0.25, 0], "aim": [0.3, 0.1, 0], "lumens": 6000, "beam": 70 }
-        ] }
-      ]
-    }
+  dive = TypedDive { depth: 10, murkiness: 2, blobs: [blob("#ff8000", [0.15, 0.08, 0.05])] }
+
+  arrangements = """
+    \{ "name": "Two strobes on long arms, aimed in", "lamps": [
+      \{ "at": [-0.7, 0.25, 0], "aim": [0, 0.1, 0], "lumens": 6000, "beam": 70 },
+      \{ "at": [0.7, 0.25, 0], "aim": [0, 0.1, 0], "lumens": 6000, "beam": 70 }
+    ] },
+    \{ "name": "Two strobes on long arms, aimed out", "lamps": [
+      \{ "at": [-0.7, 0.25, 0], "aim": [-0.3, 0.1, 0], "lumens": 6000, "beam": 70 },
+      \{ "at": [0.7, 0.25, 0], "aim": [0.3, 0.1, 0], "lumens": 6000, "beam": 70 }
+    ] }
     """
 
   expected = """
@@ -467,26 +435,13 @@ test "names that differ only at the end of a long line are printed whole" with s
 
     """
 
-  expect_scores(plan_json, expected)
+  expect_scores(dive.plan(arrangements), expected)
 }
 
-// A red fish by day, with these arrangements.
-fn red_fish_plan(arrangements: Str) -> Text {
-  """
-    \{
-      "dive": \{
-        "depth": 18, "murkiness": 4, "distance": 1.2, "daylight": 5000,
-        "blobs": [\{ "at": [0, 0, 0], "radii": [0.2, 0.1, 0.06], "color": "#f0402a" }]
-      },
-      "arrangements": [{arrangements}]
-    }
-    """
-}
-
-fn expect_refused(plan_json: Str, message: Str) {
+fn expect_refused(plan_json: Str, message: Str, options: Str = "--width 60") {
   with_tool(() => {
     write_file("plan.json", plan_json)
-    expect run_command("plan.json sheet.svg --width 60") == refusal(1, message)
+    expect run_command("plan.json sheet.svg {options}") == refusal(1, message)
     expect read_file("sheet.svg") is none
   })
 }
@@ -497,7 +452,7 @@ test "a movable lamp that starts beyond its reach is refused" with scenarios {
     """
 
   message = `lamps[0] of "Short arm" is farther from the camera than its reach`
-  expect_refused(red_fish_plan(arrangement), message)
+  expect_refused(fish_by_day.plan(arrangement), message)
 }
 
 test "a movable lamp that starts in the picture is refused" with scenarios {
@@ -506,12 +461,12 @@ test "a movable lamp that starts in the picture is refused" with scenarios {
     """
 
   message = `lamps[0] of "In the way" has to be at least 5 cm out of the picture`
-  expect_refused(red_fish_plan(arrangement), message)
+  expect_refused(fish_by_day.plan(arrangement), message)
 }
 
 test "a name of soft hyphens and a space is refused as blank" with scenarios {
   expect_refused(
-    red_fish_plan(`{ "name": "\u00ad \u00ad", "lamps": [] }`),
+    fish_by_day.plan(`{ "name": "\u00ad \u00ad", "lamps": [] }`),
     `"arrangements[0].name": must be one line of text, and not blank`,
   )
 }
@@ -522,7 +477,7 @@ test "a name that reads the same as a tuned one is refused" with scenarios {
     \{ "name": "Arm", "lamps": [\{ "at": [-0.3, 0.1, 0], "lumens": 3000, "reach": 0.35 }] }
     """
 
-  expect_refused(red_fish_plan(arrangements), `two arrangements are named "Arm (tuned)"`)
+  expect_refused(fish_by_day.plan(arrangements), `two arrangements are named "Arm (tuned)"`)
 }
 
 test "each arrangement with a reach is tuned, and its new places are printed" with scenarios {
@@ -554,24 +509,23 @@ test "each arrangement with a reach is tuned, and its new places are printed" wi
 
     """
 
-  expect_scores(red_fish_plan(arrangements), expected)
+  expect_scores(fish_by_day.plan(arrangements), expected)
 }
 
 test "two arms are tuned at width 60, and scored at the width that's asked for" with scenarios {
-  plan_json = """
-    \{
-      "dive": \{
-        "depth": 18, "murkiness": 2, "distance": 0.4, "daylight": 0,
-        "blobs": [\{ "at": [0, 0, 0], "radii": [0.05, 0.03, 0.02], "color": "#c020c0" }]
-      },
-      "arrangements": [
-        \{ "name": "Two arms", "lamps": [
-          \{ "at": [-0.15, 0.05, 0], "lumens": 2000, "beam": 40, "reach": 0.2 },
-          \{ "at": [0.15, 0.05, 0], "lumens": 2000, "beam": 40, "reach": 0.2 }
-        ] },
-        \{ "name": "Lens", "lamps": [\{ "at": [0, 0.05, 0], "lumens": 4000 }] }
-      ]
-    }
+  dive = TypedDive {
+    depth: 18,
+    murkiness: 2,
+    distance: 0.4,
+    blobs: [blob("#c020c0", [0.05, 0.03, 0.02])],
+  }
+
+  arrangements = """
+    \{ "name": "Two arms", "lamps": [
+      \{ "at": [-0.15, 0.05, 0], "lumens": 2000, "beam": 40, "reach": 0.2 },
+      \{ "at": [0.15, 0.05, 0], "lumens": 2000, "beam": 40, "reach": 0.2 }
+    ] },
+    \{ "name": "Lens", "lamps": [\{ "at": [0, 0.05, 0], "lumens": 4000 }] }
     """
 
   expected = """
@@ -588,23 +542,17 @@ test "two arms are tuned at width 60, and scored at the width that's asked for" 
 
     """
 
-  expect_scores(plan_json, expected, 90)
+  expect_scores(dive.plan(arrangements), expected, 90)
 }
 
 test "in the shallows, a key lamp stays under water and its fill stays put" with scenarios {
-  plan_json = """
-    \{
-      "dive": \{
-        "depth": 0.1, "murkiness": 4, "distance": 1, "daylight": 0,
-        "blobs": [\{ "at": [0, 0, 0], "radii": [0.2, 0.1, 0.06], "color": "#f0402a" }]
-      },
-      "arrangements": [
-        \{ "name": "Fill and key", "lamps": [
-          \{ "at": [-0.403, 0, 0], "lumens": 1000, "beam": 50 },
-          \{ "at": [0.2, 0.1, 0], "aim": [0.1, 0, 0.05], "lumens": 5000, "beam": 70, "reach": 0.6 }
-        ] }
-      ]
-    }
+  dive = TypedDive { ..fish_by_day, depth: 0.1, distance: 1, daylight: 0 }
+
+  arrangements = """
+    \{ "name": "Fill and key", "lamps": [
+      \{ "at": [-0.403, 0, 0], "lumens": 1000, "beam": 50 },
+      \{ "at": [0.2, 0.1, 0], "aim": [0.1, 0, 0.05], "lumens": 5000, "beam": 70, "reach": 0.6 }
+    ] }
     """
 
   expected = """
@@ -619,7 +567,7 @@ test "in the shallows, a key lamp stays under water and its fill stays put" with
 
     """
 
-  expect_scores(plan_json, expected)
+  expect_scores(dive.plan(arrangements), expected)
 }
 
 test "an arrangement is listed as tuned even if nothing moved, and loses the tie" with scenarios {
@@ -643,12 +591,12 @@ test "an arrangement is listed as tuned even if nothing moved, and loses the tie
 
     """
 
-  expect_scores(red_fish_plan(arrangement), expected)
+  expect_scores(fish_by_day.plan(arrangement), expected)
 }
 
 test "the printed places, typed back in, get the tuned row's scores" with scenarios {
   start = `"at": [-0.13, 0.07, -0.0], "aim": [0.29, -0.0, -0.0]`
-  plan_json = red_fish_plan("""
+  plan_json = fish_by_day.plan("""
     \{ "name": "Arm", "lamps": [\{ {start}, "lumens": 3000, "reach": 0.57 }] }
     """)
 
@@ -663,22 +611,6 @@ test "the printed places, typed back in, get the tuned row's scores" with scenar
     expect first.lines()[1].trim_prefix("Arm").trim() != tuned
     expect second.lines()[1].trim_prefix("Arm").trim() == tuned
   })
-}
-
-// A lopsided fish, so that a lamp and its twin light it differently.
-fn lopsided_plan(arrangements: Str, daylight: Int = 0, depth: F64 = 12) -> Text {
-  """
-    \{
-      "dive": \{
-        "depth": {depth}, "murkiness": 3, "distance": 1, "daylight": {daylight},
-        "blobs": [
-          \{ "at": [-0.04, 0, 0], "radii": [0.13, 0.09, 0.05], "color": "#ff8040" },
-          \{ "at": [0.12, 0.03, 0], "radii": [0.06, 0.03, 0.02], "tilt": 30, "color": "#e0e040" }
-        ]
-      },
-      "arrangements": [{arrangements}]
-    }
-    """
 }
 
 test "a mirrored lamp ties with the two written out" with scenarios {
@@ -706,7 +638,7 @@ test "a mirrored lamp ties with the two written out" with scenarios {
 
     """
 
-  expect_scores(lopsided_plan(arrangements), expected)
+  expect_scores(lopsided_fish.plan(arrangements), expected)
 }
 
 test "only a lamp whose mirror is true has a twin, and several may" with scenarios {
@@ -732,7 +664,7 @@ test "only a lamp whose mirror is true has a twin, and several may" with scenari
 
     """
 
-  expect_scores(lopsided_plan(arrangements, daylight: 20_000), expected)
+  expect_scores(TypedDive { ..lopsided_fish, daylight: 20_000 }.plan(arrangements), expected)
 }
 
 test "a mirror that isn't true or false is refused" with scenarios {
@@ -741,7 +673,7 @@ test "a mirror that isn't true or false is refused" with scenarios {
     """
 
   expect_refused(
-    lopsided_plan(arrangement),
+    lopsided_fish.plan(arrangement),
     `"arrangements[0].lamps[0].mirror": must be true or false`,
   )
 }
@@ -755,7 +687,7 @@ test "a lamp above the surface is numbered among the written lamps alone" with s
     """
 
   message = `lamps[1] of "Shallow" is above the surface`
-  expect_refused(lopsided_plan(arrangement, depth: 0.5), message)
+  expect_refused(TypedDive { ..lopsided_fish, depth: 0.5 }.plan(arrangement), message)
 }
 
 test "a mirrored lamp's sheet is that of the two written out, byte for byte" with scenarios {
@@ -772,8 +704,11 @@ test "a mirrored lamp's sheet is that of the two written out, byte for byte" wit
   mirrored = "\{ {lamp}, {alike}, \"mirror\": true }, {fill}"
   written_out = "\{ {lamp}, {alike} }, \{ {twin}, {alike} }, {fill}"
   with_tool(() => {
-    write_file("one.json", lopsided_plan("\{ \"name\": \"Arms\", \"lamps\": [{mirrored}] }"))
-    write_file("two.json", lopsided_plan("\{ \"name\": \"Arms\", \"lamps\": [{written_out}] }"))
+    write_file("one.json", lopsided_fish.plan("\{ \"name\": \"Arms\", \"lamps\": [{mirrored}] }"))
+    write_file(
+      "two.json",
+      lopsided_fish.plan("\{ \"name\": \"Arms\", \"lamps\": [{written_out}] }"),
+    )
     printed = run_command("one.json one.svg --width 18")
     expect printed.exit_code == 0
 
@@ -805,7 +740,7 @@ test "a pair is tuned as one, and only the written lamp's place is printed" with
 
     """
 
-  expect_scores(lopsided_plan(arrangement), expected)
+  expect_scores(lopsided_fish.plan(arrangement), expected)
 }
 
 test "a tuned lamp that follows a pair keeps its written number" with scenarios {
@@ -828,7 +763,7 @@ test "a tuned lamp that follows a pair keeps its written number" with scenarios 
 
     """
 
-  expect_scores(lopsided_plan(arrangement), expected)
+  expect_scores(lopsided_fish.plan(arrangement), expected)
 }
 
 test "a pair that's written on the right is printed on the right" with scenarios {
@@ -853,20 +788,7 @@ test "a pair that's written on the right is printed on the right" with scenarios
 
     """
 
-  expect_scores(lopsided_plan(arrangement, daylight: 20_000), expected, 90)
-}
-
-// A red fish at night, with these arrangements.
-fn tomato_plan(arrangements: Str, depth: Int = 20, murkiness: Int = 3) -> Text {
-  """
-    \{
-      "dive": \{
-        "depth": {depth}, "murkiness": {murkiness}, "distance": 1.1, "daylight": 0,
-        "blobs": [\{ "at": [0, 0, 0], "radii": [0.2, 0.1, 0.06], "color": "#ff6347" }]
-      },
-      "arrangements": [{arrangements}]
-    }
-    """
+  expect_scores(TypedDive { ..lopsided_fish, daylight: 20_000 }.plan(arrangement), expected, 90)
 }
 
 fn not_a_sheet(name: Str) -> CommandResult {
@@ -876,6 +798,7 @@ fn not_a_sheet(name: Str) -> CommandResult {
 test "a second plan that's named as the sheet is left alone" with scenarios {
   reef = `{ "name": "Reef arm", "lamps": [{ "at": [-0.5, 0.2, 0], "lumens": 2000 }] }`
   wreck = `{ "name": "Wreck arm", "lamps": [{ "at": [0.5, 0.2, 0], "lumens": 2000 }] }`
+  wreck_plan = TypedDive { ..fish_at_night, depth: 35, murkiness: 6 }.plan(wreck)
   expected = """
     Arrangement  Contrast  Color kept   Haze
     Wreck arm        55.4       66.3%  39.4%
@@ -885,15 +808,16 @@ test "a second plan that's named as the sheet is left alone" with scenarios {
     """
 
   with_tool(() => {
-    write_file("reef.json", tomato_plan(reef))
-    write_file("wreck.json", tomato_plan(wreck, 35, 6))
+    write_file("reef.json", fish_at_night.plan(reef))
+    write_file("wreck.json", wreck_plan)
     expect run_command("reef.json wreck.json --width 60") == not_a_sheet("wreck.json")
-    expect read_file("wreck.json") == tomato_plan(wreck, 35, 6)
+    expect read_file("wreck.json") == wreck_plan
     expect run_command("wreck.json sheet.svg --width 60") == CommandResult { stdout: expected }
   })
 }
 
-const dark_plan = tomato_plan(`{ "name": "Dark", "lamps": [] }`, murkiness: 0)
+const dark_plan =
+  TypedDive { ..fish_at_night, murkiness: 0 }.plan(`{ "name": "Dark", "lamps": [] }`)
 
 // Random bytes would seldom come near a sheet's, so a file starts with one of these.
 table Opening | text: Str {
@@ -927,7 +851,7 @@ test "a file is replaced just when it's empty or begins as a sheet does" (
 
 test "a file that isn't a sheet is refused before anything is scored" with scenarios {
   with_tool(() => {
-    write_file("plan.json", tomato_plan(""))
+    write_file("plan.json", fish_at_night.plan(""))
     write_file("notes.txt", "my notes")
     expect run_command("plan.json notes.txt") == not_a_sheet("notes.txt")
   })
@@ -951,7 +875,7 @@ test "a file that's saved while the plan is being scored is left alone too" with
   with_tool(() => {
     // A plan with nothing to try stops where scoring begins, so it counts the operations up to
     // there.
-    write_file("plan.json", tomato_plan(""))
+    write_file("plan.json", fish_at_night.plan(""))
     var operation = 1
     loop {
       write_file("sheet.svg", older)
@@ -1001,7 +925,7 @@ test "a lamp in front of the subject or behind it is warned of, and can still wi
 
     """
 
-  expect_scores(tomato_plan(arrangements), expected)
+  expect_scores(fish_at_night.plan(arrangements), expected)
 }
 
 test "a lamp within 5 cm of the picture is warned of, even unlit, and a pair once" with scenarios {
@@ -1030,7 +954,7 @@ test "a lamp within 5 cm of the picture is warned of, even unlit, and a pair onc
 
     """
 
-  expect_scores(tomato_plan(arrangements), expected)
+  expect_scores(fish_at_night.plan(arrangements), expected)
 }
 
 test "a tuned row has its own warning, after the tuned places" with scenarios {
@@ -1056,18 +980,14 @@ test "a tuned row has its own warning, after the tuned places" with scenarios {
 
     """
 
-  expect_scores(tomato_plan(arrangement), expected)
+  expect_scores(fish_at_night.plan(arrangement), expected)
 }
 
 test "a near-black fish is scored by the little light that it sends back" with scenarios {
-  plan_json = """
-    \{
-      "dive": \{
-        "depth": 20, "murkiness": 3, "distance": 1, "daylight": 0,
-        "blobs": [\{ "at": [0, 0, 0], "radii": [0.2, 0.1, 0.06], "color": "#202428" }]
-      },
-      "arrangements": [\{ "name": "Arm", "lamps": [\{ "at": [-0.5, 0.2, 0], "lumens": 2000 }] }]
-    }
+  dive = TypedDive { blobs: [blob("#202428", [0.2, 0.1, 0.06])] }
+
+  arrangements = """
+    \{ "name": "Arm", "lamps": [\{ "at": [-0.5, 0.2, 0], "lumens": 2000 }] }
     """
 
   expected = """
@@ -1078,21 +998,19 @@ test "a near-black fish is scored by the little light that it sends back" with s
 
     """
 
-  expect_scores(plan_json, expected)
+  expect_scores(dive.plan(arrangements), expected)
 }
 
 test "a glow on a long fish's flank is scored once" with scenarios {
   set_time_limit(120s)
 
-  plan_json = """
-    \{
-      "dive": \{
-        "depth": 20, "murkiness": 3, "distance": 1, "daylight": 0,
-        "blobs": [\{ "at": [0.3, 0, 0], "radii": [0.05, 0.05, 0.3], "color": "#000000" }],
-        "glows": [\{ "at": [0.26, 0], "radius": 0.008, "color": "#00ffff", "nits": 60 }]
-      },
-      "arrangements": [\{ "name": "Dark", "lamps": [] }]
-    }
+  dive = TypedDive {
+    blobs: [blob("#000000", [0.05, 0.05, 0.3], at: [0.3, 0, 0])],
+    glows: [glow("#00ffff", at: [0.26, 0], radius: 0.008, nits: 60)],
+  }
+
+  arrangements = """
+    \{ "name": "Dark", "lamps": [] }
     """
 
   expected = """
@@ -1103,31 +1021,24 @@ test "a glow on a long fish's flank is scored once" with scenarios {
 
     """
 
-  expect_scores(plan_json, expected, 480)
+  expect_scores(dive.plan(arrangements), expected, 480)
 }
 
 test "a subject that's too small for tuning alone is refused for its reach" with scenarios {
   set_time_limit(120s)
 
-  plan_json = """
-    \{
-      "dive": \{
-        "depth": 20, "murkiness": 3, "distance": 2, "daylight": 0,
-        "blobs": [
-          \{ "at": [0.17, -0.12, 0], "radii": [0.003, 0.003, 0.003], "color": "#ffffff" },
-          \{ "at": [0.11, 0.06, 0], "radii": [0.003, 0.003, 0.003], "color": "#ffffff" },
-          \{ "at": [0.08, -0.2, 0], "radii": [0.003, 0.003, 0.003], "color": "#ffffff" }
-        ]
-      },
-      "arrangements": [
-        \{ "name": "Arm", "lamps": [\{ "at": [-0.5, 0, 0], "lumens": 2000, "beam": 50, "reach": 0.75 }] }
-      ]
-    }
+  dive = TypedDive {
+    distance: 2,
+    blobs: [
+      blob("#ffffff", [0.003, 0.003, 0.003], at: [0.17, -0.12, 0]),
+      blob("#ffffff", [0.003, 0.003, 0.003], at: [0.11, 0.06, 0]),
+      blob("#ffffff", [0.003, 0.003, 0.003], at: [0.08, -0.2, 0]),
+    ],
+  }
+
+  arrangements = """
+    \{ "name": "Arm", "lamps": [\{ "at": [-0.5, 0, 0], "lumens": 2000, "beam": 50, "reach": 0.75 }] }
     """
 
-  with_tool(() => {
-    write_file("plan.json", plan_json)
-    expect run_command("plan.json sheet.svg") == refusal(1, cannot_tune("Arm"))
-    expect read_file("sheet.svg") is none
-  })
+  expect_refused(dive.plan(arrangements), cannot_tune("Arm"), options: "")
 }
