@@ -36,6 +36,23 @@ pub fn glow(color: Str, at: [F64; 2], radius: F64, nits: F64) -> Text {
   "\{ \"at\": {at}, \"radius\": {radius}, \"color\": \"{color}\", \"nits\": {nits} }"
 }
 
+// The one plan that's typed out whole. "Arm" ties with the arrangement after it.
+pub const sample = """
+  \{
+    "dive": \{
+      "depth": 18, "murkiness": 2, "distance": 1.5, "daylight": 5000, "seed": 7,
+      "blobs": [\{ "at": [0, 0, 0], "radii": [0.3, 0.2, 0.1], "tilt": 15, "color": "#ff8000" }],
+      "glows": [\{ "at": [0, 0.1], "radius": 0.05, "color": "#00ffcc", "nits": 40 }]
+    },
+    "arrangements": [
+      \{ "name": "Lens", "lamps": [\{ "at": [0, 0.1, 0], "lumens": 5000, "filter": "pink" }] },
+      \{ "name": "Arm", "lamps": [\{ "at": [-0.7, 0, 0], "aim": [-0.2, 0, 0], "lumens": 5000, "beam": 60 }] },
+      \{ "name": "Twin", "lamps": [\{ "at": [-0.7, 0, 0], "aim": [-0.2, 0, 0], "lumens": 5000, "beam": 60 }] },
+      \{ "name": "No lamps", "lamps": [] }
+    ]
+  }
+  """
+
 pub const fish_at_night = TypedDive { distance: 1.1, blobs: [blob("#ff6347", [0.2, 0.1, 0.06])] }
 
 pub const fish_by_day = TypedDive {
