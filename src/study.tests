@@ -129,6 +129,13 @@ test "a plan with nothing to compare, or nothing to see, is refused" {
   }
 }
 
+test "a subject that doesn't show is told before a later lamp that's aimed at itself" {
+  dive = Dive { ..night_dive(), blobs: [Blob { ..ball(0.001), at: [9, 0, 0] }] }
+  var inward = one_lamp("Inward", 0.1)
+  inward.lamps[0].aim = [0.1, 0, -1.5]
+  expect study_of([one_lamp("Arm", 0.7), inward], dive) fails Problem { message: too_sparse }
+}
+
 type Millimeters = Int where 0 <= it < 1_000_000
 
 test "any lamp is accepted right up to the surface, and refused a millimeter above it" (

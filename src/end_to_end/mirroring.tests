@@ -1,7 +1,7 @@
 // Mirrored lamps and their twins, as written and tuned.
 import server/scenarios { CommandResult, read_file, run_command, write_file }
 import ../main { expect_refused, expect_scores, with_tool }
-import ./plans { TypedDive, lopsided_fish }
+import ./plans { TypedDive, blob, lopsided_fish }
 
 test "a mirrored lamp ties with the two written out" with scenarios {
   alike = `"lumens": 2000, "beam": 60, "filter": "#ffd0b0"`
@@ -167,4 +167,33 @@ test "a pair that's written on the right is printed on the right" with scenarios
     """
 
   expect_scores(TypedDive { ..lopsided_fish, daylight: 20_000 }.plan(arrangement), expected, 90)
+}
+
+test "in murky water, a close pair is tuned toward the subject" with scenarios {
+  dive = TypedDive {
+    depth: 12,
+    murkiness: 6,
+    daylight: 20_000,
+    blobs: [blob("#ff8040", [0.1, 0.08, 0.03])],
+  }
+
+  arrangement = """
+    \{ "name": "Close pair", "lamps": [
+      \{ "at": [-0.2, 0.2, 0], "lumens": 300, "beam": 30, "reach": 0.4, "mirror": true }
+    ] }
+    """
+
+  expected = """
+    Arrangement         Contrast  Color kept   Haze
+    Close pair              57.8       61.5%  31.9%
+    Close pair (tuned)      74.4       78.7%  17.6%
+
+    Close pair (tuned):
+      lamps[0]: "at": [-0.05, 0.15, 0.35], "aim": [0.00, 0.07, 0.00]
+
+    Recommended: Close pair (tuned) (contrast 74.4)
+
+    """
+
+  expect_scores(dive.plan(arrangement), expected)
 }

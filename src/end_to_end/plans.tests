@@ -55,6 +55,8 @@ pub const sample = """
 
 pub const fish_at_night = TypedDive { distance: 1.1, blobs: [blob("#ff6347", [0.2, 0.1, 0.06])] }
 
+pub const small_fish = TypedDive { depth: 15, blobs: [blob("#ff8040", [0.15, 0.08, 0.05])] }
+
 pub const fish_by_day = TypedDive {
   depth: 18,
   murkiness: 4,

@@ -6,10 +6,13 @@ import server/scenarios {
   write_file,
 }
 import ../main { refusal, with_tool }
-import ./plans { TypedDive, fish_at_night, sample }
+import ./plans { TypedDive, blob, fish_at_night, sample, small_fish }
 
 const dark_plan =
   TypedDive { ..fish_at_night, murkiness: 0 }.plan(`{ "name": "Dark", "lamps": [] }`)
+
+const arm_plan =
+  small_fish.plan(`{ "name": "Arm", "lamps": [{ "at": [-0.5, 0.2, 0], "lumens": 2000 }] }`)
 
 // Random bytes would seldom come near a sheet's, so a file starts with one of these.
 table Opening | text: Str {
@@ -41,9 +44,12 @@ fn interrupted_at(operation: Int) -> CommandResult? {
 }
 
 test "the sheet never replaces the plan" with scenarios {
+  (plan_json, options) = each<(Text, Text)>((sample, ""), (arm_plan, "--width 60"))
   with_tool(() => {
-    expect run_command("plan.json ./plan.json") == refusal(2, "the sheet would replace the plan")
-    expect read_file("plan.json") == sample
+    write_file("plan.json", plan_json)
+    expect run_command("plan.json ./plan.json {options}")
+      == refusal(2, "the sheet would replace the plan")
+    expect read_file("plan.json") == plan_json
   })
 }
 
@@ -65,6 +71,43 @@ test "a second plan that's named as the sheet is left alone" with scenarios {
     expect run_command("reef.json wreck.json --width 60") == not_a_sheet("wreck.json")
     expect read_file("wreck.json") == wreck_plan
     expect run_command("wreck.json sheet.svg --width 60") == CommandResult { stdout: expected }
+  })
+}
+
+test "an empty file is replaced by the sheet" with scenarios {
+  dive = TypedDive {
+    depth: 25,
+    murkiness: 2.5,
+    distance: 1.2,
+    daylight: 20_000,
+    seed: 42,
+    blobs: [
+      blob("tomato", [0.18, 0.09, 0.05]),
+      blob("rgb(255, 215, 0)", [0.07, 0.04, 0.02], at: [0.2, 0.02, 0], tilt: 25),
+    ],
+  }
+
+  arrangements = """
+    \{ "name": "Daylight", "lamps": [] },
+    \{ "name": "Pink arm", "lamps": [
+      \{ "at": [-0.6, 0.2, 0], "lumens": 6000, "beam": 60, "filter": "pink" }
+    ] }
+    """
+
+  expected = """
+    Arrangement  Contrast  Color kept   Haze
+    Daylight         39.2       21.8%  32.5%
+    Pink arm         68.2       79.9%  16.1%
+
+    Recommended: Pink arm (contrast 68.2)
+
+    """
+
+  with_tool(() => {
+    write_file("plan.json", dive.plan(arrangements))
+    write_file("sheet.svg", "")
+    expect run_command("plan.json sheet.svg --width 60") == CommandResult { stdout: expected }
+    expect read_file("sheet.svg") is some(svg) and svg.contains(">Recommended: Pink arm (")
   })
 }
 
@@ -123,6 +166,14 @@ test "a sheet that can't be read is left alone" with scenarios {
     expect run_command("plan.json sheet.svg --width 12")
       == refusal(2, `"sheet.svg": access is denied, so it wasn't replaced`)
     expect read_file("sheet.svg") == "<svg>an older sheet</svg>"
+  })
+}
+
+test "a sheet in a folder that isn't there is lost output" with scenarios {
+  with_tool(() => {
+    write_file("plan.json", arm_plan)
+    expect run_command("plan.json gone/sheet.svg --width 60")
+      == refusal(3, `the sheet wasn't saved: "gone/sheet.svg": no such file or folder`)
   })
 }
 
