@@ -24,12 +24,12 @@ pub type Camera {
 pub fn Camera.new(subject: Subject, distance: Length, width: Width) -> Camera {
   var half_view = 0.0
   for index, box in subject.bounds {
-    nearest = distance + box.center.z - box.reach.z
+    nearest = distance + box.center.z - box.half_size.z
     if nearest < closest_focus - rounding_slack {
       fail Problem { message: "blobs[{index}] has to be at least 1 cm in front of the camera" }
     }
 
-    corner = box.center.abs() + box.reach
+    corner = box.center.abs() + box.half_size
     half_view = max(half_view, margin * max(corner.x, aspect * corner.y) / nearest)
   }
 

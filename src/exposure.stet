@@ -7,9 +7,9 @@ const black = Rgb { red: 0, green: 0, blue: 0 }
 
 pub data Pixel {
   subject: Rgb = black,
-  haze: Rgb = black,   // glare, specks and daylight's veil
-  paint: Rgb = black,  // the subject's true color
-  cover: F64 = 0,      // the share of the pixel that the subject fills
+  haze: Rgb = black,        // glare, specks and daylight's veil
+  true_color: Rgb = black,  // the subject's, with no light or water
+  cover: F64 = 0,           // the share of the pixel that the subject fills
 }
 
 pub Pixel is vector
@@ -41,11 +41,11 @@ pub fn Exposure.add_speck(edit self, speck: Speck, light: Rgb) {
   (x, y) = (speck.across * F64(@width), speck.down * F64(@height))
 
   // The rim is blurred over a pixel, and even the smallest disc reaches a pixel's center.
-  reach = max(speck.radius * F64(@width) + 0.5, 1)
+  radius = max(speck.radius * F64(@width) + 0.5, 1)
   var disc = List<(Int, F64)>(), total = 0.0
-  for row in pixel_at(y - reach, @height)..=pixel_at(y + reach, @height) {
-    for column in pixel_at(x - reach, @width)..=pixel_at(x + reach, @width) {
-      weight = ease(reach - (F64(column) + 0.5 - x).hypot(F64(row) + 0.5 - y))
+  for row in pixel_at(y - radius, @height)..=pixel_at(y + radius, @height) {
+    for column in pixel_at(x - radius, @width)..=pixel_at(x + radius, @width) {
+      weight = ease(radius - (F64(column) + 0.5 - x).hypot(F64(row) + 0.5 - y))
       disc.push((row * @width + column, weight))
       total += weight
     }

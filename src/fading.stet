@@ -24,7 +24,7 @@ pub data Frame {
 // The subject's true colors, and then by daylight at five depths, of which one is the dive's.
 pub fn with_depth(dive: Dive, width: Width) -> List<Frame> {
   var by_day = Dive { ..dive, daylight: daylight_lux }
-  true_colors = Picture.of_paint(Scene(dive, width).expose([]))
+  true_colors = Picture.of_true_colors(Scene(dive, width).expose([]))
   var frames: List<Frame> = [
     Frame { title: "True colors", picture: true_colors, left: Spectrum.flat(1) },
   ]

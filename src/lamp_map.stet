@@ -59,8 +59,8 @@ fn LampMap.draw_lamp(self, lamp: Lamp) -> Html {
   }
 
   heading = right.atan2(away).to_degrees().round_to(1)
-  reach = (right.hypot(away) * @scale).round_to(1)
-  (side, ahead) = ((reach * half.sin()).round_to(1), (reach * half.cos()).round_to(1))
-  wedge = "M0 0L{-side} {-ahead}A{reach} {reach} 0 0 1 {side} {-ahead}Z"
+  length = (right.hypot(away) * @scale).round_to(1)
+  (side, ahead) = ((length * half.sin()).round_to(1), (length * half.cos()).round_to(1))
+  wedge = "M0 0L{-side} {-ahead}A{length} {length} 0 0 1 {side} {-ahead}Z"
   "<path transform='translate({x} {y}) rotate({heading})' d='{wedge}' fill='#ffe9a8' opacity='0.2'/>{bulb}"
 }

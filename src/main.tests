@@ -40,7 +40,7 @@ test "it prints each score, and recommends the first of the best" with scenarios
     Arrangement  Contrast  Color kept   Haze
     Lens             47.8       50.1%  46.7%
     Arm              76.7       69.9%  14.7%
-    Twin             76.7       69.9%  14.7%
+    Copy             76.7       69.9%  14.7%
     No lamps         50.8       25.0%  31.7%
 
     Recommended: Arm (contrast 76.7)
@@ -82,7 +82,7 @@ test "the sheet shows what was printed, and marks just the recommended shot" wit
       expect shot.contains(">RECOMMENDED<") == (index == 1)
     }
 
-    // The twins are pictured alike, down to the last speck.
+    // The arm and its copy are pictured alike, down to the last speck.
     pictures = shots.map(shot => "{shot.cut('>').0}")
     expect pictures[1] == pictures[2] and pictures[0] != pictures[1]
   })

@@ -23,8 +23,8 @@ pub fn Picture.develop(exposure: Exposure) -> Picture {
 }
 
 // The true colors that Color kept is measured against, on black. No light or metering enters.
-pub fn Picture.of_paint(exposure: Exposure) -> Picture {
-  pixels = exposure.pixels.map(pixel => pixel.paint.to_color())
+pub fn Picture.of_true_colors(exposure: Exposure) -> Picture {
+  pixels = exposure.pixels.map(pixel => pixel.true_color.to_color())
   Picture { width: exposure.width, height: exposure.height, pixels }
 }
 

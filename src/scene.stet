@@ -142,7 +142,7 @@ fn Scene.trace(self, ray: Ray, beams: [Beam], offset: F64) -> Pixel {
   Pixel {
     subject: light_from(surface, beams, @daylight, @water, @subject).to_rgb(),
     haze: scattered.to_rgb(),
-    paint: surface.true_color.to_rgb(),
+    true_color: surface.true_color.to_rgb(),
     cover: 1,
   }
 }

@@ -129,5 +129,5 @@ test "one glow on a blob that's off center is one spot, in its light and in its 
   })
 
   expect runs_in(line.map(pixel => pixel.subject.green > 0)) == 1
-  expect runs_in(line.map(pixel => pixel.paint.green > 0)) == 1
+  expect runs_in(line.map(pixel => pixel.true_color.green > 0)) == 1
 }

@@ -30,19 +30,19 @@ pub fn Scores.of(exposure: Exposure) -> Scores? {
   noise = exposure.mean(pixel => pixel.haze.brightness()) + sensor_noise
   contrast = exposure.mean(pixel => standing_out(pixel, noise))
 
-  paint = exposure.mean(pixel => total(pixel.paint))
-  color = exposure.mean(pixel => total(pixel.paint) * hue_kept(pixel))
+  true_total = exposure.mean(pixel => total(pixel.true_color))
+  color = exposure.mean(pixel => total(pixel.true_color) * hue_kept(pixel))
   prove if exposure.pixels.all(pixel => is_unlit(pixel)) { is_nothing(color) } by {
     unlit_adds_no_color(exposure.pixels)
   }
 
-  proof nothing_is_no_percent(color, paint)
+  proof nothing_is_no_percent(color, true_total)
 
   veil = exposure.mean(pixel => pixel.cover * pixel.haze.brightness())
   own = exposure.mean(pixel => pixel.subject.brightness())
   Scores {
     contrast: percent(contrast, cover),
-    color: percent(color, paint),
+    color: percent(color, true_total),
     haze: percent(veil, veil + own),
   }
 }
@@ -50,9 +50,9 @@ pub fn Scores.of(exposure: Exposure) -> Scores? {
 // The subject sends no light here. It may have any true color, none of which is negative.
 spec fn is_unlit(pixel: Pixel) -> Bool {
   pixel.subject == Rgb { red: 0, green: 0, blue: 0 }
-    and pixel.paint.red >= 0
-    and pixel.paint.green >= 0
-    and pixel.paint.blue >= 0
+    and pixel.true_color.red >= 0
+    and pixel.true_color.green >= 0
+    and pixel.true_color.blue >= 0
 }
 
 // With the subject's own light unchanged, more haze, of any color and in any pixels, never raises
@@ -78,9 +78,9 @@ pub proof fn haze_never_earns_a_score(hazy: Exposure, clear: Exposure) {
 
   color_falls(thick, thin)
   percent_rises(
-    mean_of(thick.map(pixel => total(pixel.paint) * hue_kept(pixel))),
-    mean_of(thin.map(pixel => total(pixel.paint) * hue_kept(pixel))),
-    mean_of(thin.map(pixel => total(pixel.paint))),
+    mean_of(thick.map(pixel => total(pixel.true_color) * hue_kept(pixel))),
+    mean_of(thin.map(pixel => total(pixel.true_color) * hue_kept(pixel))),
+    mean_of(thin.map(pixel => total(pixel.true_color))),
   )
 }
 
@@ -104,7 +104,7 @@ spec fn has_more_haze(hazy: Pixel, clear: Pixel) -> Bool {
     and is_light(clear.subject)
     and is_light(clear.haze)
     and is_light(hazy.haze)
-    and is_light(clear.paint)
+    and is_light(clear.true_color)
     and 0 <= clear.cover <= 1
 }
 
@@ -140,10 +140,10 @@ fn standing_out(pixel: Pixel, noise: F64) -> F64 {
 fn hue_kept(pixel: Pixel) -> F64 {
   own = pixel.subject
   seen_total = total(own + pixel.haze * pixel.cover) + sensor_noise * pixel.cover
-  true_total = total(pixel.paint)
-  red = min(share(own.red, seen_total), share(pixel.paint.red, true_total))
-  green = min(share(own.green, seen_total), share(pixel.paint.green, true_total))
-  blue = min(share(own.blue, seen_total), share(pixel.paint.blue, true_total))
+  true_total = total(pixel.true_color)
+  red = min(share(own.red, seen_total), share(pixel.true_color.red, true_total))
+  green = min(share(own.green, seen_total), share(pixel.true_color.green, true_total))
+  blue = min(share(own.blue, seen_total), share(pixel.true_color.blue, true_total))
   red + green + blue
 }
 

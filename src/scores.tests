@@ -2,18 +2,23 @@ import ./helpers { Nits, rgb }
 
 type Reflectance = F64 where 0 <= it <= 1
 type Quarters = Int where 0 <= it <= 4
-data Sample { own: [Nits; 3], haze: [Nits; 3], paint: [Reflectance; 3], covered: Quarters }
+data Sample { own: [Nits; 3], haze: [Nits; 3], true_color: [Reflectance; 3], covered: Quarters }
 
 // Open water, a pixel on the subject's edge or one inside it.
 fn Sample.pixel(self) -> Pixel {
   cover = F64(@covered) / 4
-  Pixel { subject: rgb(@own) * cover, haze: rgb(@haze), paint: rgb(@paint) * cover, cover }
+  Pixel {
+    subject: rgb(@own) * cover,
+    haze: rgb(@haze),
+    true_color: rgb(@true_color) * cover,
+    cover,
+  }
 }
 
 fn gray(nits: F64) -> Rgb { Rgb { red: nits, green: nits, blue: nits } }
 
 fn lit(own: F64, haze: F64) -> Pixel {
-  Pixel { subject: gray(own), haze: gray(haze), paint: gray(1), cover: 1 }
+  Pixel { subject: gray(own), haze: gray(haze), true_color: gray(1), cover: 1 }
 }
 
 fn open_water(haze: F64) -> Pixel { Pixel { haze: gray(haze) } }
@@ -35,8 +40,9 @@ test "scores that were worked out by hand" {
   // Red glare doesn't bring it back. Green and blue are now each 900/3600 of what's seen.
   expect scores_of([Pixel { ..cyan, haze: Rgb { red: 1800, green: 0, blue: 0 } }]).color == 50
 
-  // A spot's color counts by how light its paint is, so the unlit one here is a fifth of the whole.
-  expect scores_of([lit(900, 0), Pixel { ..lit(0, 0), paint: gray(0.25) }]).color == 80
+  // A spot's color counts by how light its true color is, so the unlit one here is a fifth of the
+  // whole.
+  expect scores_of([lit(900, 0), Pixel { ..lit(0, 0), true_color: gray(0.25) }]).color == 80
 
   // A pixel on the subject's edge is as bright as the part of it that's covered.
   edge = scores_of([Pixel { ..lit(150, 100), cover: 0.5 }])

@@ -31,10 +31,10 @@ test "a lamp brings back red that daylight has lost" {
   expect study.shots[0].scores.color < 10 and study.shots[1].scores.color > 70
 }
 
-test "a score doesn't depend on the other arrangements, and a twin ties" (seed: Int) {
+test "a score doesn't depend on the other arrangements, and a copy ties" (seed: Int) {
   dive = Dive { ..night_dive(), murkiness: 0.5, seed }
   alone = study_of([one_lamp("Arm", 0.7)], dive).shots[0].scores
-  study = study_of([one_lamp("Lens", 0.1), one_lamp("Arm", 0.7), one_lamp("Twin", 0.7)], dive)
+  study = study_of([one_lamp("Lens", 0.1), one_lamp("Arm", 0.7), one_lamp("Copy", 0.7)], dive)
   expect study.shots[1].scores == alone and study.shots[2].scores == alone
   expect study.recommended == 1
 }
@@ -89,7 +89,7 @@ test "adding a lamp that lights only water never earns more contrast or color" (
   expect shots[1].scores.color <= shots[0].scores.color
 }
 
-test "at night, a subject that no lamp reaches keeps none of its color" (
+test "at night, a subject that no lamp lights keeps none of its color" (
   murkiness: Murkiness,
   paint: [u8; 3],
   gel: [u8; 3],

@@ -16,8 +16,8 @@ pub type Subject {
   pub readonly bounds: List<Bounds>,  // one for each blob
 }
 
-// The smallest upright box around a blob. `reach` is from its center to its corner.
-pub data Bounds { center: Vec3, reach: Vec3 }
+// The smallest upright box around a blob. `half_size` is from its center to its corner.
+pub data Bounds { center: Vec3, half_size: Vec3 }
 
 // The axes are each divided by their radius, so they take the ellipsoid to a sphere of radius 1.
 data Shape { center: Vec3, axes: [Vec3; 3], reflectance: Spectrum }
@@ -50,7 +50,7 @@ pub fn Subject.new(blobs: [Blob], glows: [Glow]) -> Subject {
   bounds = blobs.map(blob => Bounds(blob))
   var radius = 0.0
   for box in bounds {
-    radius = max(radius, (box.center.abs() + box.reach).length())
+    radius = max(radius, (box.center.abs() + box.half_size).length())
   }
 
   // A glow that gives no light mustn't take the place of its blob's color.
@@ -75,7 +75,7 @@ pub fn Subject.first_hit(self, ray: Ray) -> Hit? {
     }
   }
 
-  if not @is_within_reach(ray) { return none }
+  if not @meets_bounding_sphere(ray) { return none }
   var nearest: Shape? = none, distance = F64.infinity()
   for shape in @shapes {
     invariant if nearest is some(found) {
@@ -131,12 +131,12 @@ fn Glowing.color_over(self, blob: Spectrum) -> Spectrum {
 
 // Whether the subject is in the way of the first `meters` of a ray.
 pub fn Subject.blocks(self, ray: Ray, meters: F64) -> Bool {
-  @is_within_reach(ray)
+  @meets_bounding_sphere(ray)
     and @shapes.any(shape => shape.distance_along(ray) is some(hit) and hit < meters)
 }
 
 // Most rays pass outside the sphere that holds all the shapes, which is quick to find out.
-fn Subject.is_within_reach(self, ray: Ray) -> Bool {
+fn Subject.meets_bounding_sphere(self, ray: Ray) -> Bool {
   closest = ray.at(max(-ray.from.dot(ray.direction), 0))
   closest.length_squared() <= (@radius + skin) * (@radius + skin)
 }
@@ -146,7 +146,7 @@ fn Bounds.new(blob: Blob) -> Bounds {
   [long, tall, deep] = blob.radii
   Bounds {
     center: point(blob.at[0], blob.at[1], blob.at[2]),
-    reach: point((long * cos).hypot(tall * sin), (long * sin).hypot(tall * cos), deep),
+    half_size: point((long * cos).hypot(tall * sin), (long * sin).hypot(tall * cos), deep),
   }
 }
 

@@ -4,10 +4,10 @@ import ../main { expect_refused, expect_scores }
 import ./plans { TypedDive, blob, fish_by_day, sample }
 
 test "two names that look the same are refused" with scenarios {
-  twin = each("Two  arms", "two\u{a0}ar\u{200b}ms")
+  look_alike = each("Two  arms", "two\u{a0}ar\u{200b}ms")
   expect_refused(
-    sample.replace("Arm", "Two arms").replace("Twin", twin),
-    "two arrangements are named \"{twin}\"",
+    sample.replace("Arm", "Two arms").replace("Copy", look_alike),
+    "two arrangements are named \"{look_alike}\"",
   )
 }
 

@@ -72,14 +72,14 @@ test "two colors are kept better under an arm than beside the lens" with scenari
   arrangements = """
     \{ "name": "Lens", "lamps": [\{ "at": [0, 0.12, 0], "lumens": 12000 }] },
     \{ "name": "Arm", "lamps": [\{ "at": [-0.7, 0.25, 0], "lumens": 6000, "beam": 60 }] },
-    \{ "name": "Twin", "lamps": [\{ "at": [-0.7, 0.25, 0], "lumens": 6000, "beam": 60 }] }
+    \{ "name": "Copy", "lamps": [\{ "at": [-0.7, 0.25, 0], "lumens": 6000, "beam": 60 }] }
     """
 
   expected = """
     Arrangement  Contrast  Color kept   Haze
     Lens             17.0       23.5%  81.6%
     Arm              50.9       63.9%  35.5%
-    Twin             50.9       63.9%  35.5%
+    Copy             50.9       63.9%  35.5%
 
     Recommended: Arm (contrast 50.9)
 

@@ -3,7 +3,7 @@ part of scores
 
 // A true color that's infinite makes the sum NaN, which `percent` never turns into a score.
 proof fn unlit_adds_no_color(pixels: [Pixel]) {
-  spec kept = pixels.map(pixel => total(pixel.paint) * hue_kept(pixel))
+  spec kept = pixels.map(pixel => total(pixel.true_color) * hue_kept(pixel))
 
   claim if pixels.all(pixel => is_unlit(pixel)) { is_nothing(added_up(kept)) }
 
@@ -18,7 +18,7 @@ spec fn is_nothing(value: F64) -> Bool { value == 0 or value.is_nan() }
 proof fn unlit_keeps_no_hue(pixel: Pixel) {
   require is_unlit(pixel)
 
-  claim is_nothing(total(pixel.paint) * hue_kept(pixel))
+  claim is_nothing(total(pixel.true_color) * hue_kept(pixel))
 }
 
 proof fn nothing_adds_up(values: [F64]) {
@@ -77,8 +77,8 @@ proof fn contrast_falls(hazy: [Pixel], clear: [Pixel], more: F64, noise: F64) {
 proof fn color_falls(hazy: [Pixel], clear: [Pixel]) {
   require is_hazier(hazy, clear)
 
-  spec dull = hazy.map(pixel => total(pixel.paint) * hue_kept(pixel))
-  spec vivid = clear.map(pixel => total(pixel.paint) * hue_kept(pixel))
+  spec dull = hazy.map(pixel => total(pixel.true_color) * hue_kept(pixel))
+  spec vivid = clear.map(pixel => total(pixel.true_color) * hue_kept(pixel))
   claim 0 <= mean_of(dull) <= mean_of(vivid) <= 1e40
 
   prove every i in 0..clear.size { 0 <= dull[i] <= vivid[i] <= 1e32 } by {
@@ -93,12 +93,13 @@ proof fn wholes_are_equal(hazy: [Pixel], clear: [Pixel]) {
   require is_hazier(hazy, clear)
 
   spec covers = clear.map(pixel => pixel.cover)
-  spec paints = clear.map(pixel => total(pixel.paint))
+  spec true_totals = clear.map(pixel => total(pixel.true_color))
   claim identical(hazy.map(pixel => pixel.cover), covers) and 0 <= mean_of(covers) <= 1e40
-  claim identical(hazy.map(pixel => total(pixel.paint)), paints) and 0 <= mean_of(paints) <= 1e40
+  claim identical(hazy.map(pixel => total(pixel.true_color)), true_totals)
+    and 0 <= mean_of(true_totals) <= 1e40
 
   means_keep_order(covers, covers)
-  means_keep_order(paints, paints)
+  means_keep_order(true_totals, true_totals)
 }
 
 proof fn brightness_rises(hazy: Pixel, clear: Pixel) {
@@ -116,7 +117,10 @@ proof fn stands_out_less(hazy: Pixel, clear: Pixel, more: F64, noise: F64) {
 
 proof fn keeps_less_color(hazy: Pixel, clear: Pixel) {
   require has_more_haze(hazy, clear)
-  claim 0 <= total(hazy.paint) * hue_kept(hazy) <= total(clear.paint) * hue_kept(clear) <= 1e32
+  claim 0
+    <= total(hazy.true_color) * hue_kept(hazy)
+    <= total(clear.true_color) * hue_kept(clear)
+    <= 1e32
 
   (own, cover) = (clear.subject, clear.cover)
   channel_rises(own.red, clear.haze.red, hazy.haze.red, cover)
@@ -126,32 +130,35 @@ proof fn keeps_less_color(hazy: Pixel, clear: Pixel) {
 
   seen = total(own + clear.haze * cover) + sensor_noise * cover
   more = total(own + hazy.haze * cover) + sensor_noise * cover
-  hue_falls(own, clear.paint, seen, more)
-  prove identical(hue_kept(clear), total(hues_within(own, clear.paint, seen)))
-  prove identical(hue_kept(hazy), total(hues_within(own, clear.paint, more)))
-  prove 0 <= total(clear.paint) <= 4e30
-  product_rises(total(clear.paint), hue_kept(hazy), hue_kept(clear))
+  hue_falls(own, clear.true_color, seen, more)
+  prove identical(hue_kept(clear), total(hues_within(own, clear.true_color, seen)))
+  prove identical(hue_kept(hazy), total(hues_within(own, clear.true_color, more)))
+  prove 0 <= total(clear.true_color) <= 4e30
+  product_rises(total(clear.true_color), hue_kept(hazy), hue_kept(clear))
 }
 
 // Each channel's part of `hue_kept`, when the light that's seen adds up to `seen`.
-spec fn hues_within(own: Rgb, paint: Rgb, seen: F64) -> Rgb {
+spec fn hues_within(own: Rgb, true_color: Rgb, seen: F64) -> Rgb {
   Rgb {
-    red: min(share(own.red, seen), share(paint.red, total(paint))),
-    green: min(share(own.green, seen), share(paint.green, total(paint))),
-    blue: min(share(own.blue, seen), share(paint.blue, total(paint))),
+    red: min(share(own.red, seen), share(true_color.red, total(true_color))),
+    green: min(share(own.green, seen), share(true_color.green, total(true_color))),
+    blue: min(share(own.blue, seen), share(true_color.blue, total(true_color))),
   }
 }
 
-proof fn hue_falls(own: Rgb, paint: Rgb, seen: F64, more: F64) {
-  require is_light(paint), seen <= more <= 1e50
+proof fn hue_falls(own: Rgb, true_color: Rgb, seen: F64, more: F64) {
+  require is_light(true_color), seen <= more <= 1e50
   require 0 <= own.red <= seen, 0 <= own.green <= seen, 0 <= own.blue <= seen
 
-  claim 0 <= total(hues_within(own, paint, more)) <= total(hues_within(own, paint, seen)) <= 4
+  claim 0
+    <= total(hues_within(own, true_color, more))
+    <= total(hues_within(own, true_color, seen))
+    <= 4
 
-  capped_share_falls(own.red, seen, more, paint.red, total(paint))
-  capped_share_falls(own.green, seen, more, paint.green, total(paint))
-  capped_share_falls(own.blue, seen, more, paint.blue, total(paint))
-  shares_add_up(hues_within(own, paint, more), hues_within(own, paint, seen))
+  capped_share_falls(own.red, seen, more, true_color.red, total(true_color))
+  capped_share_falls(own.green, seen, more, true_color.green, total(true_color))
+  capped_share_falls(own.blue, seen, more, true_color.blue, total(true_color))
+  shares_add_up(hues_within(own, true_color, more), hues_within(own, true_color, seen))
 }
 
 proof fn shares_add_up(low: Rgb, high: Rgb) {
@@ -162,14 +169,14 @@ proof fn shares_add_up(low: Rgb, high: Rgb) {
   claim 0 <= total(low) <= total(high) <= 4
 }
 
-proof fn capped_share_falls(own: F64, seen: F64, more: F64, paint: F64, all_paint: F64) {
-  require 0 <= own <= seen <= more <= 1e50, 0 <= paint <= all_paint <= 1e50
+proof fn capped_share_falls(own: F64, seen: F64, more: F64, true_part: F64, true_total: F64) {
+  require 0 <= own <= seen <= more <= 1e50, 0 <= true_part <= true_total <= 1e50
 
-  spec cap = share(paint, all_paint)
+  spec cap = share(true_part, true_total)
   claim 0 <= min(share(own, more), cap) <= min(share(own, seen), cap) <= 1
 
   share_falls(own, seen, more)
-  share_falls(paint, all_paint, all_paint)
+  share_falls(true_part, true_total, true_total)
 }
 
 proof fn share_falls(own: F64, whole: F64, more: F64) {
