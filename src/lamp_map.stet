@@ -1,6 +1,7 @@
 // A small map of an arrangement from above, with the camera at the foot and the subject over it.
 import markup
-import ./plan { Arrangement, Lamp, with_twins }
+import ./plan { Arrangement, Lamp }
+import ./twins { with_twins }
 
 pub const width = 150
 pub const height = 96

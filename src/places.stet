@@ -1,9 +1,8 @@
 // Where a movable lamp is allowed to be, and which lamps would be in the picture.
 import ./camera { Camera }
-import ./plan {
-  Arrangement, Lamp, Offset, Problem, rounding_slack, twin_of, with_twins, written_out,
-}
+import ./plan { Arrangement, Lamp, Offset, Problem, rounding_slack }
 import ./space { Vec3, point }
+import ./twins { label_of, twin_of, with_twins, written_out }
 import ./water { Depth }
 
 // In meters, from the camera and from each other lamp.
@@ -81,7 +80,7 @@ pub fn Limits.check(self, arrangement: Arrangement) {
   lamps = with_twins(arrangement.lamps)
   for index in 0..lamps.size {
     fault = @fault_of(lamps, index) else continue
-    label = arrangement.label_of(index)
+    label = label_of(arrangement, index)
     fail Problem { message: "{label} of \"{arrangement.name}\" {fault.description(arrangement)}" }
   }
 }
@@ -134,7 +133,7 @@ fn Fault.description(self, arrangement: Arrangement) -> Text {
     :beyond_reach => "is farther from the camera than its reach"
     :above_surface => "is above the surface"
     :near_camera => "has to be at least 10 cm from the camera"
-    :near_lamp(other) => "has to be at least 10 cm from {arrangement.label_of(other)}"
+    :near_lamp(other) => "has to be at least 10 cm from {label_of(arrangement, other)}"
     :in_picture => "has to be at least 5 cm out of the picture"
   }
 }

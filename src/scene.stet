@@ -4,11 +4,12 @@ import ./camera { Camera, Width }
 import ./exposure { Exposure, Pixel }
 import ./haze
 import ./lighting { Beam, light_from }
-import ./plan { Arrangement, Dive, Lamp, Problem, with_twins, written_out }
+import ./plan { Arrangement, Dive, Lamp, Problem }
 import ./space { Ray, point }
 import ./specks { Speck, drifting_in }
 import ./spectrum { Rgb, Spectrum, dark }
 import ./subject { Subject }
+import ./twins { label_of, with_twins, written_out }
 import ./water { Water }
 
 // A ray that misses the subject is followed for this many meters, which is far out of sight.
@@ -63,7 +64,7 @@ pub fn Scene.beams_of(self, arrangement: Arrangement) -> List<Beam> {
   var beams = List<Beam>()
   for index, lamp in with_twins(arrangement.lamps) {
     beam = Beam.of(lamp, @camera.place) else fail Problem {
-      message: "{arrangement.label_of(index)} of \"{arrangement.name}\" is aimed at itself",
+      message: "{label_of(arrangement, index)} of \"{arrangement.name}\" is aimed at itself",
     }
 
     beams.push(beam)

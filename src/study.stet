@@ -2,10 +2,11 @@
 import ./camera { Width }
 import ./picture { Picture }
 import ./places { Limits }
-import ./plan { Arrangement, Lamp, Plan, Problem, twin_of, written_out, written_out_joins }
+import ./plan { Arrangement, Lamp, Plan, Problem }
 import ./scene { Scene }
 import ./scores { Scores, first_best }
 import ./tuning { Tuner }
+import ./twins { twin_of, written_out, written_out_joins }
 
 const too_sparse = "the blobs are too small, for how far apart they are, to be seen"
 
