@@ -16,10 +16,11 @@ pub type LampMap { distance: F64, middle: F64, scale: F64 }
 pub fn LampMap.new(distance: F64, arrangements: [Arrangement]) -> LampMap {
   var side = 0.0, near = 0.0, far = distance
   for arrangement in arrangements {
-    for lamp in with_twins(arrangement.lamps) {
-      side = max(side, lamp.at[0].abs())
-      near = min(near, lamp.at[2])
-      far = max(far, lamp.at[2])
+    for shining in with_twins(arrangement.lamps) {
+      [right, _, away] = shining.lamp.at
+      side = max(side, right.abs())
+      near = min(near, away)
+      far = max(far, away)
     }
   }
 
@@ -32,7 +33,7 @@ pub fn LampMap.new(distance: F64, arrangements: [Arrangement]) -> LampMap {
 pub fn LampMap.draw(self, lamps: [Lamp]) -> Html {
   (x, camera_y) = @place(0, 0)
   (_, subject_y) = @place(0, @distance)
-  marks = with_twins(lamps).map(lamp => @draw_lamp(lamp))
+  marks = with_twins(lamps).map(shining => @draw_lamp(shining.lamp))
   """
     <svg width="{width}" height="{height}">
     <rect x="{x - 6}" y="{camera_y - 3}" width="12" height="8" rx="2" fill="#93a7b3"/>

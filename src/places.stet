@@ -2,7 +2,7 @@
 import ./camera { Camera }
 import ./plan { Arrangement, Lamp, Offset, Problem, rounding_slack }
 import ./space { Vec3, point }
-import ./twins { label_of, twin_of, with_twins, written_out }
+import ./twins { Shining, lamps_of, twin_of, with_twins, written_out }
 import ./water { Depth }
 
 // In meters, from the camera and from each other lamp.
@@ -18,7 +18,7 @@ type Fault =
   | beyond_reach
   | above_surface
   | near_camera
-  | near_lamp(Int)
+  | near_lamp(Shining)
   | in_picture
 
 // Each movable lamp, and any twin of one, is in an allowed place, in whole centimeters.
@@ -77,28 +77,29 @@ spec fn has_two_decimals(offsets: [Offset; 3]) -> Bool {
 pub fn Limits.check(self, arrangement: Arrangement) {
   claim succeeds == @allow(arrangement.lamps)
 
-  lamps = with_twins(arrangement.lamps)
-  for index in 0..lamps.size {
-    fault = @fault_of(lamps, index) else continue
-    label = label_of(arrangement, index)
-    fail Problem { message: "{label} of \"{arrangement.name}\" {fault.description(arrangement)}" }
+  all = with_twins(arrangement.lamps)
+  for position, shining in all {
+    fault = @fault_of(all, position) else continue
+    fail Problem { message: "{shining.label()} of \"{arrangement.name}\" {fault.description()}" }
   }
 }
 
-fn Limits.fault_of(self, lamps: [Lamp], index: Int) -> Fault? {
-  require 0 <= index < lamps.size
+fn Limits.fault_of(self, all: [Shining], position: Int) -> Fault? {
+  require 0 <= position < all.size
 
-  claim (result is none) == @allow_one(lamps, index)
+  claim (result is none) == @allow_one(lamps_of(all), position)
 
-  lamp = lamps[index]
+  lamp = all[position].lamp
   reach = try lamp.reach
   place = place_of(lamp)
   if not is_whole(lamp.at) or not is_whole(lamp.aim) { return :between_centimeters }
   if not is_within(place, reach) { return :beyond_reach }
   if place.y > @depth { return :above_surface }
   if not is_clear(place) { return :near_camera }
-  for other, neighbor in lamps {
-    if other != index and not is_clear(place - place_of(neighbor)) { return :near_lamp(other) }
+  for other, neighbor in all {
+    if other != position and not is_clear(place - place_of(neighbor.lamp)) {
+      return :near_lamp(neighbor)
+    }
   }
 
   if @is_out_of_picture(place) { none } else { :in_picture }
@@ -127,13 +128,13 @@ pub fn shifted(offset: Offset, centimeters: Int) -> F64 {
   ((100 * offset).round() + F64(centimeters)) / 100
 }
 
-fn Fault.description(self, arrangement: Arrangement) -> Text {
+fn Fault.description(self) -> Text {
   match self {
     :between_centimeters => "has a reach, so its at and aim have to be in whole centimeters"
     :beyond_reach => "is farther from the camera than its reach"
     :above_surface => "is above the surface"
     :near_camera => "has to be at least 10 cm from the camera"
-    :near_lamp(other) => "has to be at least 10 cm from {label_of(arrangement, other)}"
+    :near_lamp(other) => "has to be at least 10 cm from {other.label()}"
     :in_picture => "has to be at least 5 cm out of the picture"
   }
 }

@@ -107,7 +107,7 @@ test "every place near the camera is allowed just when exact arithmetic says so"
     for y in -30..=30 {
       for z in -30..=30 {
         lamp = Lamp { at: in_meters([x, y, z]), lumens: 1, reach: F64(reach) / 100 }
-        expect (limits.fault_of([lamp, fixed], 0) is none)
+        expect (limits.fault_of(with_twins([lamp, fixed]), 0) is none)
           == is_allowed_by_hand([x, y, z], other, reach, 14)
       }
     }

@@ -9,7 +9,7 @@ import ./space { Ray, point }
 import ./specks { Speck, drifting_in }
 import ./spectrum { Rgb, Spectrum, dark }
 import ./subject { Subject }
-import ./twins { label_of, with_twins, written_out }
+import ./twins { with_twins, written_out }
 import ./water { Water }
 
 // A ray that misses the subject is followed for this many meters, which is far out of sight.
@@ -62,10 +62,9 @@ pub fn Scene.beams_of(self, arrangement: Arrangement) -> List<Beam> {
   claim if succeeds { identical(result, @beams_from(arrangement.lamps)) }
 
   var beams = List<Beam>()
-  for index, lamp in with_twins(arrangement.lamps) {
-    beam = Beam.of(lamp, @camera.place) else fail Problem {
-      message: "{label_of(arrangement, index)} of \"{arrangement.name}\" is aimed at itself",
-    }
+  for one in with_twins(arrangement.lamps) {
+    beam = Beam.of(one.lamp, @camera.place)
+      else fail Problem { message: "{one.label()} of \"{arrangement.name}\" is aimed at itself" }
 
     beams.push(beam)
   }

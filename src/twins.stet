@@ -1,22 +1,33 @@
 // Mirrored lamps, each of which has a twin on the other side of the camera.
-import ./plan { Arrangement, Lamp, Offset }
+import ./plan { Lamp, Offset }
+
+// A lamp that was written, or its twin. `index` is the written one's position in its arrangement.
+pub data Shining { lamp: Lamp, index: Int, is_twin: Bool }
+
+// What a message calls it.
+pub fn Shining.label(self) -> Text {
+  if @is_twin { "the twin of lamps[{@index}]" } else { "lamps[{@index}]" }
+}
 
 // All the lamps that shine, with each mirrored one written out as itself and then its twin.
 // A twin keeps its lamp's reach, since the same places are allowed to it.
-pub fn with_twins(lamps: [Lamp]) -> List<Lamp> {
-  claim identical(result, written_out(lamps))
+pub fn with_twins(lamps: [Lamp]) -> List<Shining> {
+  claim identical(lamps_of(result), written_out(lamps))
 
-  var all = List<Lamp>()
-  for lamp in lamps {
+  var all = List<Shining>()
+  for index, lamp in lamps {
     single = Lamp { ..lamp, mirror: false }
-    all.push(single)
+    all.push(Shining { lamp: single, index, is_twin: false })
     if lamp.mirror {
-      all.push(Lamp { ..single, at: flipped(lamp.at), aim: flipped(lamp.aim) })
+      twin = Lamp { ..single, at: flipped(lamp.at), aim: flipped(lamp.aim) }
+      all.push(Shining { lamp: twin, index, is_twin: true })
     }
   }
 
   all
 }
+
+pub spec fn lamps_of(all: [Shining]) -> [Lamp] { all.map(shining => shining.lamp) }
 
 // The lamps as their owner would type them if there were no `mirror`.
 pub spec fn written_out(lamps: [Lamp]) -> [Lamp] {
@@ -57,14 +68,3 @@ pub proof fn written_out_joins(first: [Lamp], second: [Lamp]) {
 
 // Subtracting leaves a 0 as it would be typed, where negating would make it -0.
 fn flipped(point: [Offset; 3]) -> [Offset; 3] { [0 - point[0], point[1], point[2]] }
-
-// What a message calls the lamp at this position in `with_twins`. Only written lamps are numbered.
-pub fn label_of(arrangement: Arrangement, position: Int) -> Text {
-  var labels = List<Text>()
-  for index, lamp in arrangement.lamps {
-    labels.push("lamps[{index}]")
-    if lamp.mirror { labels.push("the twin of lamps[{index}]") }
-  }
-
-  labels[position]
-}
