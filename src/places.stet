@@ -1,7 +1,9 @@
-// Where a movable lamp is allowed to be, and which lamps would be in the picture.
+// Where a lamp is allowed to be, and which lamps would be in the picture.
 import ./camera { Camera }
-import ./plan { Arrangement, Lamp, Offset, Problem, rounding_slack }
+import ./plan { Arrangement, Dive, Lamp, Offset, Problem, rounding_slack }
+import ./scene { Scene }
 import ./space { Vec3, point }
+import ./subject { Subject }
 import ./twins { Shining, lamps_of, twin_of, with_twins, written_out }
 import ./water { Depth }
 
@@ -11,15 +13,34 @@ const clearance = 0.1
 // In meters, from the edge of what the camera sees.
 const picture_margin = 0.05
 
+// The camera sees the same rectangle at any width, so the limits depend on the dive alone.
+const any_width = 60
+
 pub data Limits { camera: Camera, depth: Depth }
 
 type Fault =
+  | above_surface
   | between_centimeters
   | beyond_reach
-  | above_surface
   | near_camera
   | near_lamp(Shining)
   | in_picture
+
+pub fn Limits.new(dive: Dive) -> Limits {
+  // They're those of the camera that photographs the dive, and of its depth.
+  claim if succeeds {
+    Scene(dive, 60) returns scene
+      and identical(result, Limits { camera: scene.camera, depth: dive.depth })
+  }
+
+  camera = Camera(Subject(dive.blobs, dive.glows), dive.distance, any_width)
+  Limits { camera, depth: dive.depth }
+}
+
+// No lamp or twin is higher above the camera than the dive is deep.
+pub spec fn are_under_water(lamps: [Lamp], depth: Depth) -> Bool {
+  every lamp in written_out(lamps) { lamp.at[1] <= depth }
+}
 
 // Each movable lamp, and any twin of one, is in an allowed place, in whole centimeters.
 pub spec fn Limits.allow(self, lamps: [Lamp]) -> Bool {
@@ -74,18 +95,23 @@ spec fn has_two_decimals(offsets: [Offset; 3]) -> Bool {
   every offset in offsets { (100 * offset).round() / 100 == offset }
 }
 
+// Any lamp above the surface is told first, and then the first movable one that breaks a rule.
 pub fn Limits.check(self, arrangement: Arrangement) {
-  claim succeeds == @allow(arrangement.lamps)
+  claim succeeds == (are_under_water(arrangement.lamps, @depth) and @allow(arrangement.lamps))
 
   all = with_twins(arrangement.lamps)
+  for shining in all {
+    if shining.lamp.at[1] > @depth { fail refusal(arrangement, shining, :above_surface) }
+  }
+
   for position, shining in all {
-    fault = @fault_of(all, position) else continue
-    fail Problem { message: "{shining.label()} of \"{arrangement.name}\" {fault.description()}" }
+    if @fault_of(all, position) is some(fault) { fail refusal(arrangement, shining, fault) }
   }
 }
 
+// The rules that are only for movable lamps.
 fn Limits.fault_of(self, all: [Shining], position: Int) -> Fault? {
-  require 0 <= position < all.size
+  require 0 <= position < all.size, all[position].lamp.at[1] <= @depth
 
   claim (result is none) == @allow_one(lamps_of(all), position)
 
@@ -94,7 +120,6 @@ fn Limits.fault_of(self, all: [Shining], position: Int) -> Fault? {
   place = place_of(lamp)
   if not is_whole(lamp.at) or not is_whole(lamp.aim) { return :between_centimeters }
   if not is_within(place, reach) { return :beyond_reach }
-  if place.y > @depth { return :above_surface }
   if not is_clear(place) { return :near_camera }
   for other, neighbor in all {
     if other != position and not is_clear(place - place_of(neighbor.lamp)) {
@@ -128,11 +153,15 @@ pub fn shifted(offset: Offset, centimeters: Int) -> F64 {
   ((100 * offset).round() + F64(centimeters)) / 100
 }
 
+fn refusal(arrangement: Arrangement, shining: Shining, fault: Fault) -> Problem {
+  Problem { message: "{shining.label()} of \"{arrangement.name}\" {fault.description()}" }
+}
+
 fn Fault.description(self) -> Text {
   match self {
+    :above_surface => "is above the surface"
     :between_centimeters => "has a reach, so its at and aim have to be in whole centimeters"
     :beyond_reach => "is farther from the camera than its reach"
-    :above_surface => "is above the surface"
     :near_camera => "has to be at least 10 cm from the camera"
     :near_lamp(other) => "has to be at least 10 cm from {other.label()}"
     :in_picture => "has to be at least 5 cm out of the picture"

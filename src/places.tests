@@ -1,10 +1,7 @@
-import ./helpers { ball, problem_with }
-import ./subject { Subject }
+import ./helpers { night_dive, problem_with }
 
 // A meter ahead, this camera sees 30 cm to each side, and 20 cm up and down.
-fn limits_at(depth: Depth) -> Limits {
-  Limits { camera: Camera(Subject([ball(0.2)], []), 1.5, 60), depth }
-}
+fn limits_at(depth: Depth) -> Limits { Limits(Dive { ..night_dive(), depth }) }
 
 fn movable(at: [Offset; 3]) -> Lamp { Lamp { at, lumens: 1, reach: 2 } }
 
@@ -42,7 +39,7 @@ test "a place exactly at a limit is allowed" {
   expect problem_placing([movable([0.5, 0, 0]), movable(at)], 1) is none
 }
 
-test "a lamp without a reach has no limits, but a movable one has to keep clear of it" {
+test "a lamp without a reach may be anywhere under water, but a movable one keeps clear of it" {
   fixed = Lamp { at: [0.001, 0, 0.05], aim: [0.0005, 0, 0], lumens: 1 }
   expect problem_placing([fixed, fixed, movable([0, 0, -0.1])]) is none
   expect problem_placing([movable([0.1, 0, 0.05]), fixed])
@@ -107,7 +104,8 @@ test "every place near the camera is allowed just when exact arithmetic says so"
     for y in -30..=30 {
       for z in -30..=30 {
         lamp = Lamp { at: in_meters([x, y, z]), lumens: 1, reach: F64(reach) / 100 }
-        expect (limits.fault_of(with_twins([lamp, fixed]), 0) is none)
+        arrangement = Arrangement { name: "Arm", lamps: [lamp, fixed] }
+        expect (problem_with(() => limits.check(arrangement)) is none)
           == is_allowed_by_hand([x, y, z], other, reach, 14)
       }
     }

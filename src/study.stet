@@ -1,7 +1,7 @@
 // Trying each of a plan's arrangements in one scene, as written and tuned, and recommending one.
 import ./camera { Width }
 import ./picture { Picture }
-import ./places { Limits }
+import ./places { Limits, are_under_water }
 import ./plan { Arrangement, Lamp, Plan, Problem }
 import ./scene { Scene }
 import ./scores { Scores, first_best }
@@ -38,20 +38,21 @@ pub fn Study.new(plan: Plan, width: Width) -> Study {
 
   // Each that has a movable lamp is followed by its tuned one, and no other shot is tuned.
   claim if succeeds {
-    Tuner(plan.dive) returns tuner and is_paired(result.shots, tuner)
+    Limits(plan.dive) returns limits
+      and Tuner(plan.dive, limits) returns tuner
+      and is_paired(result.shots, tuner)
   }
 
   // Every movable lamp that's scored, and any twin of one, is in an allowed place.
   claim if succeeds {
-    Scene(plan.dive, 60) returns scene and every shot in result.shots {
-      Limits { camera: scene.camera, depth: plan.dive.depth }.allow(shot.arrangement.lamps)
-    }
+    Limits(plan.dive) returns limits
+      and every shot in result.shots { limits.allow(shot.arrangement.lamps) }
   }
 
   // Each shot, tuned or not, lists every lamp of its own that's in the picture, and no other.
   claim if succeeds {
-    Tuner(plan.dive) returns tuner and every shot in result.shots {
-      shot.lamps_in_picture == tuner.limits.in_picture(shot.arrangement.lamps)
+    Limits(plan.dive) returns limits and every shot in result.shots {
+      shot.lamps_in_picture == limits.in_picture(shot.arrangement.lamps)
     }
   }
 
@@ -60,37 +61,24 @@ pub fn Study.new(plan: Plan, width: Width) -> Study {
 
   // No lamp or twin that's scored is higher above the camera than the dive is deep.
   claim if succeeds {
-    every shot in result.shots {
-      (every lamp in shot.arrangement.lamps { lamp.at[1] <= plan.dive.depth })
-        and every lamp in written_out(shot.arrangement.lamps) { lamp.at[1] <= plan.dive.depth }
-    }
+    every shot in result.shots { are_under_water(shot.arrangement.lamps, plan.dive.depth) }
   }
 
   if plan.arrangements.is_empty() { fail Problem { message: "there are no arrangements to try" } }
   scene = Scene(plan.dive, width)
-  tuner = Tuner(plan.dive)
-  for arrangement in plan.arrangements {
-    if arrangement.lamps.find_where(lamp => lamp.at[1] > plan.dive.depth) is some(index) {
-      fail Problem { message: "lamps[{index}] of \"{arrangement.name}\" is above the surface" }
-    }
-
-    tuner.limits.check(arrangement)
-  }
+  limits = Limits(plan.dive)
+  tuner = Tuner(plan.dive, limits)
+  for arrangement in plan.arrangements { limits.check(arrangement) }
 
   var shots = List<Shot>()
   for index, arrangement in plan.arrangements {
     invariant identical(as_written(shots), plan.arrangements[..index])
-    invariant every shot in shots {
-      every lamp in shot.arrangement.lamps { lamp.at[1] <= plan.dive.depth }
-    }
+    invariant every shot in shots { are_under_water(shot.arrangement.lamps, plan.dive.depth) }
 
-    shots.push(shoot(scene, tuner.limits, arrangement, is_tuned: false))
+    shots.push(shoot(scene, limits, arrangement, is_tuned: false))
     if arrangement.tuned_name() is some(name) {
       tuned = Arrangement { name, lamps: tuner.tune(arrangement) }
-
-      // Each lamp has stayed where it was written, or is in an allowed place.
-      prove every lamp in tuned.lamps { lamp.at[1] <= plan.dive.depth }
-      shots.push(shoot(scene, tuner.limits, tuned, is_tuned: true))
+      shots.push(shoot(scene, limits, tuned, is_tuned: true))
     }
   }
 

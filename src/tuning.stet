@@ -1,5 +1,5 @@
 // Finding better places for an arrangement's movable lamps, by making one best move at a time.
-import ./places { Limits, shifted }
+import ./places { Limits, are_under_water, shifted }
 import ./plan { Arrangement, Dive, Lamp, Offset, Problem }
 import ./scene { Scene }
 import ./scores { Percent, Scores }
@@ -24,25 +24,26 @@ table Move  | is_aim: Bool | axis: Int | sign: Int {
   aim_up    | true         | 1         | 1
 }
 
-pub type Tuner { pub readonly scene: Scene, pub readonly limits: Limits }
+pub type Tuner { pub readonly scene: Scene, limits: Limits }
 
 data Trial { arrangement: Arrangement, contrast: Percent }
 
-pub fn Tuner.new(dive: Dive) -> Tuner {
+pub fn Tuner.new(dive: Dive, limits: Limits) -> Tuner {
   claim if succeeds {
     Scene(dive, 60) returns scene
       and identical(result.scene, scene)
-      and identical(result.limits, Limits { camera: scene.camera, depth: dive.depth })
+      and identical(result.limits, limits)
   }
 
-  scene = Scene(dive, judging_width)
-  Tuner { limits: Limits { camera: scene.camera, depth: dive.depth }, scene }
+  Tuner { scene: Scene(dive, judging_width), limits }
 }
 
 // The arrangement's lamps, with the movable ones where no move of the last step helps.
 pub fn Tuner.tune(self, start: Arrangement) -> List<Lamp> {
   claim if succeeds {
-    @limits.allow(result) and are_only_moved(start.lamps, result)
+    are_under_water(result, @limits.depth)
+      and @limits.allow(result)
+      and are_only_moved(start.lamps, result)
   }
 
   claim if succeeds {
@@ -93,6 +94,7 @@ fn Tuner.after_best_move(self, present: Trial, step: Int) -> Trial {
 fn Tuner.trial_of(self, arrangement: Arrangement) -> Trial {
   claim if succeeds {
     identical(result.arrangement, arrangement)
+      and are_under_water(arrangement.lamps, @limits.depth)
       and @limits.allow(arrangement.lamps)
       and contrast_in(@scene, arrangement.lamps) == result.contrast
   }
@@ -125,7 +127,8 @@ fn moved(take lamp: Lamp, move: Move, step: Int) -> Lamp? {
 
 // The trial's lamps are the given ones, moved to allowed places, and its contrast is theirs.
 spec fn Tuner.is_sound(self, trial: Trial, given: [Lamp]) -> Bool {
-  @limits.allow(trial.arrangement.lamps)
+  are_under_water(trial.arrangement.lamps, @limits.depth)
+    and @limits.allow(trial.arrangement.lamps)
     and are_only_moved(given, trial.arrangement.lamps)
     and contrast_in(@scene, trial.arrangement.lamps) == trial.contrast
 }

@@ -6,7 +6,9 @@ const dive = Dive { ..night_dive(), murkiness: 1, daylight: 300 }
 fn arm(lamps: List<Lamp>) -> Arrangement { Arrangement { name: "Arm", lamps } }
 
 // Tuning at full size takes seconds, so most of these tests judge their moves on a tiny picture.
-fn quick_tuner(given: Dive = dive) -> Tuner { Tuner { ..Tuner(given), scene: Scene(given, 12) } }
+fn quick_tuner(given: Dive = dive) -> Tuner {
+  Tuner { scene: Scene(given, 12), limits: Limits(given) }
+}
 
 // A movable lamp's `at` and then its `aim`, in centimeters.
 data Pose { figures: [Int; 6], reach: Int, mirror: Bool = false }
@@ -170,7 +172,8 @@ test "a move that would aim a lamp at itself, or past 1000 m, is left out" {
 
 test "a subject that doesn't show at width 60 can't be tuned" {
   sparse = Dive { ..dive, blobs: [Blob { ..ball(0.001), at: [9, 0, 0] }] }
-  expect Tuner(sparse).tune(arm([Lamp { at: [0.3, 0, 0], lumens: 1, reach: 1 }])) fails Problem {
+  tuner = Tuner(sparse, Limits(sparse))
+  expect tuner.tune(arm([Lamp { at: [0.3, 0, 0], lumens: 1, reach: 1 }])) fails Problem {
     message: cannot_tune("Arm"),
   }
 }
