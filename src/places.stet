@@ -37,6 +37,10 @@ pub fn Limits.new(dive: Dive) -> Limits {
   Limits { camera, depth: dive.depth }
 }
 
+pub spec fn Limits.are_kept_by(self, lamps: [Lamp]) -> Bool {
+  are_under_water(lamps, @depth) and @allow(lamps)
+}
+
 // No lamp or twin is higher above the camera than the dive is deep.
 pub spec fn are_under_water(lamps: [Lamp], depth: Depth) -> Bool {
   every lamp in written_out(lamps) { lamp.at[1] <= depth }
@@ -97,7 +101,7 @@ spec fn has_two_decimals(offsets: [Offset; 3]) -> Bool {
 
 // Any lamp above the surface is told first, and then the first movable one that breaks a rule.
 pub fn Limits.check(self, arrangement: Arrangement) {
-  claim succeeds == (are_under_water(arrangement.lamps, @depth) and @allow(arrangement.lamps))
+  claim succeeds == @are_kept_by(arrangement.lamps)
 
   all = with_twins(arrangement.lamps)
   for shining in all {

@@ -64,16 +64,40 @@ pub fn Study.new(plan: Plan, width: Width) -> Study {
     every shot in result.shots { are_under_water(shot.arrangement.lamps, plan.dive.depth) }
   }
 
-  if plan.arrangements.is_empty() { fail Problem { message: "there are no arrangements to try" } }
-  scene = Scene(plan.dive, width)
-  limits = Limits(plan.dive)
-  tuner = Tuner(plan.dive, limits)
-  for arrangement in plan.arrangements { limits.check(arrangement) }
+  limits = checked_limits(plan)
+  shots = shoot_all(plan, width, limits)
+  Study { recommended: first_best(shots.map(shot => shot.scores.contrast)), shots }
+}
 
+pub fn Study.best(self) -> read Shot { @shots[@recommended] }
+
+// The dive's limits, once each arrangement in turn has been found to keep them. A lamp that's aimed
+// at itself is left to `Scene.beams_of`. Finding it here would change which mistake is told first.
+fn checked_limits(plan: Plan) -> Limits {
+  claim if succeeds {
+    every arrangement in plan.arrangements { result.are_kept_by(arrangement.lamps) }
+  }
+
+  if plan.arrangements.is_empty() { fail Problem { message: "there are no arrangements to try" } }
+  limits = Limits(plan.dive)
+  for arrangement in plan.arrangements { limits.check(arrangement) }
+  limits
+}
+
+// Each arrangement as it was written, and then as tuned if it has a movable lamp.
+fn shoot_all(plan: Plan, width: Width, limits: Limits) -> List<Shot> {
+  proved require every arrangement in plan.arrangements { limits.are_kept_by(arrangement.lamps) }
+
+  claim if succeeds {
+    every shot in result { limits.are_kept_by(shot.arrangement.lamps) }
+  }
+
+  scene = Scene(plan.dive, width)
+  tuner = Tuner(plan.dive, limits)
   var shots = List<Shot>()
   for index, arrangement in plan.arrangements {
     invariant identical(as_written(shots), plan.arrangements[..index])
-    invariant every shot in shots { are_under_water(shot.arrangement.lamps, plan.dive.depth) }
+    invariant every shot in shots { limits.are_kept_by(shot.arrangement.lamps) }
 
     shots.push(shoot(scene, limits, arrangement, is_tuned: false))
     if arrangement.tuned_name() is some(name) {
@@ -82,7 +106,20 @@ pub fn Study.new(plan: Plan, width: Width) -> Study {
     }
   }
 
-  Study { recommended: first_best(shots.map(shot => shot.scores.contrast)), shots }
+  shots
+}
+
+fn shoot(scene: Scene, limits: Limits, arrangement: Arrangement, is_tuned: Bool) -> Shot {
+  claim if succeeds {
+    is_taken_in(result, scene, arrangement)
+      and result.is_tuned == is_tuned
+      and result.lamps_in_picture == limits.in_picture(arrangement.lamps)
+  }
+
+  exposure = scene.expose(scene.beams_of(arrangement))
+  scores = Scores.of(exposure) else fail Problem { message: too_sparse }
+  lamps_in_picture = limits.lamps_in_picture(arrangement.lamps)
+  Shot { arrangement, is_tuned, scores, picture: Picture.develop(exposure), lamps_in_picture }
 }
 
 // An arrangement's scores don't depend on its name, on which others are listed, on their order, or
@@ -133,8 +170,6 @@ pub proof fn a_pair_is_two_lamps(
   only_its_lamps_count(plan, plan, width)
 }
 
-pub fn Study.best(self) -> read Shot { @shots[@recommended] }
-
 // The shot's scores and its picture are both of one exposure: that of the scene, as it is, under
 // just the arrangement's lamps. `returns _` also says that setting up those lamps doesn't panic.
 spec fn is_taken_in(shot: Shot, scene: Scene, arrangement: Arrangement) -> Bool {
@@ -172,17 +207,4 @@ spec fn never_falls(shots: [Shot]) -> Bool {
   every at in 1..shots.size {
     if shots[at].is_tuned { shots[at].scores.contrast >= shots[at - 1].scores.contrast }
   }
-}
-
-fn shoot(scene: Scene, limits: Limits, arrangement: Arrangement, is_tuned: Bool) -> Shot {
-  claim if succeeds {
-    is_taken_in(result, scene, arrangement)
-      and result.is_tuned == is_tuned
-      and result.lamps_in_picture == limits.in_picture(arrangement.lamps)
-  }
-
-  exposure = scene.expose(scene.beams_of(arrangement))
-  scores = Scores.of(exposure) else fail Problem { message: too_sparse }
-  lamps_in_picture = limits.lamps_in_picture(arrangement.lamps)
-  Shot { arrangement, is_tuned, scores, picture: Picture.develop(exposure), lamps_in_picture }
 }

@@ -1,5 +1,5 @@
 // Finding better places for an arrangement's movable lamps, by making one best move at a time.
-import ./places { Limits, are_under_water, shifted }
+import ./places { Limits, shifted }
 import ./plan { Arrangement, Dive, Lamp, Offset, Problem }
 import ./scene { Scene }
 import ./scores { Percent, Scores }
@@ -41,9 +41,7 @@ pub fn Tuner.new(dive: Dive, limits: Limits) -> Tuner {
 // The arrangement's lamps, with the movable ones where no move of the last step helps.
 pub fn Tuner.tune(self, start: Arrangement) -> List<Lamp> {
   claim if succeeds {
-    are_under_water(result, @limits.depth)
-      and @limits.allow(result)
-      and are_only_moved(start.lamps, result)
+    @limits.are_kept_by(result) and are_only_moved(start.lamps, result)
   }
 
   claim if succeeds {
@@ -94,8 +92,7 @@ fn Tuner.after_best_move(self, present: Trial, step: Int) -> Trial {
 fn Tuner.trial_of(self, arrangement: Arrangement) -> Trial {
   claim if succeeds {
     identical(result.arrangement, arrangement)
-      and are_under_water(arrangement.lamps, @limits.depth)
-      and @limits.allow(arrangement.lamps)
+      and @limits.are_kept_by(arrangement.lamps)
       and contrast_in(@scene, arrangement.lamps) == result.contrast
   }
 
@@ -127,8 +124,7 @@ fn moved(take lamp: Lamp, move: Move, step: Int) -> Lamp? {
 
 // The trial's lamps are the given ones, moved to allowed places, and its contrast is theirs.
 spec fn Tuner.is_sound(self, trial: Trial, given: [Lamp]) -> Bool {
-  are_under_water(trial.arrangement.lamps, @limits.depth)
-    and @limits.allow(trial.arrangement.lamps)
+  @limits.are_kept_by(trial.arrangement.lamps)
     and are_only_moved(given, trial.arrangement.lamps)
     and contrast_in(@scene, trial.arrangement.lamps) == trial.contrast
 }
