@@ -1,5 +1,6 @@
 import unicode
 import ./helpers { night_dive }
+import ./picture { Picture }
 import ./plan { Arrangement, Lamp, Plan }
 import ./sheet_reader { Card, Mark, cards_of, expect_stacked, marks_of }
 
@@ -157,7 +158,7 @@ test "any name is whole, inside its card, and clear of everything else" (
     // The two lines of scores follow the name.
     expect_stacked(
       shown.all("text")[..lines.size + 2],
-      shown.y + F64(shot_height),
+      shown.picture_foot(),
       shown.y + shown.height,
     )
   }
@@ -197,7 +198,7 @@ test "a tuned card has the printed figures under its scores and its map, which s
   expect figures.map(mark => mark.text).join(" ") == printed.join(" ")
 
   [map] = tuned.all("svg") else panic("a card has one map")
-  expect_stacked(tuned.all("text")[..3], tuned.y + F64(shot_height), map.y + F64(lamp_map.height))
+  expect_stacked(tuned.all("text")[..3], tuned.picture_foot(), map.y + F64(lamp_map.height))
   expect_stacked(figures, map.y + F64(lamp_map.height), tuned.y + tuned.height)
   expect cards[..3].all(it => it.height == tuned.height and it.y + it.height < cards[3].y)
 
@@ -292,7 +293,7 @@ test "a card's warning is inside it, and clear of its name, scores, map and figu
   cards = cards_of(of(dive, Study(Plan { dive, arrangements }, 12), [], []))
   for shown in cards[..if arms.is_empty() { 1 } else { 2 }] {
     texts = shown.all("text").filter(mark => mark.text != "RECOMMENDED")
-    expect_stacked(texts, shown.y + F64(shot_height), shown.y + shown.height)
+    expect_stacked(texts, shown.picture_foot(), shown.y + shown.height)
 
     [map] = shown.all("svg") else panic("a card has one map")
     warnings = texts.filter(mark => mark.text == warning_text)

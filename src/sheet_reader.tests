@@ -1,8 +1,8 @@
 // Reads a sheet back as a viewer would, by where each thing ends up on the page.
 import codec
+import ./drawing { card_color }
 import ./picture { Picture }
 import ./png
-import ./sheet { card }
 
 // An element, with the text that follows it, at its place on the whole sheet.
 pub data Mark { tag: Text, text: Text, x: F64, y: F64 }
@@ -47,7 +47,7 @@ pub fn marks_of(svg: Str) -> List<Mark> {
 pub fn cards_of(svg: Str) -> List<Card> {
   marks = marks_of(svg)
   var cards = List<Card>()
-  for back in marks.filter(mark => mark.is_a("rect") and mark.value("fill") == card) {
+  for back in marks.filter(mark => mark.is_a("rect") and mark.value("fill") == card_color) {
     width = back.number("width") else panic("a card has a width")
     height = back.number("height") else panic("a card has a height")
     over = marks.filter(mark => 0 <= mark.x - back.x < width and 0 <= mark.y - back.y < height)
@@ -60,6 +60,11 @@ pub fn cards_of(svg: Str) -> List<Card> {
 pub fn Card.all(self, name: Str) -> List<Mark> { @marks.filter(mark => mark.is_a(name)) }
 
 pub fn Card.texts(self) -> List<Text> { @all("text").map(mark => mark.text) }
+
+pub fn Card.picture_foot(self) -> F64 {
+  [shown] = @all("image") else panic("a card has one picture")
+  shown.y + (shown.number("height") else panic("a picture has a height"))
+}
 
 // The lines of the card's name, which come before its scores.
 pub fn Card.name_lines(self) -> List<Mark> {
